@@ -1,0 +1,3 @@
+# hexglobe
+
+Builds a round game world from hexagons and twelve pentagons.
