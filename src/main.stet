@@ -1,6 +1,9 @@
 // Reads the command line, and prints the answer to its question.
 import cli
-import ./globe { Globe, GlobeSize }
+import io
+import system
+import ./globe { Cell, Globe, GlobeSize }
+import ./steps
 
 // Answers questions about a globe of hexagons and twelve pentagons.
 data Options {
@@ -9,23 +12,62 @@ data Options {
 }
 
 type Command =
-  | info  // count the cells
+  | info                  // count the cells, and list the pentagons
+  | neighbors(cell: Int)  // list a cell's neighbors, clockwise, with their headings
+  | cells                 // list every cell, followed by its neighbors
 
 Options is cli.Cli { size as "SIZE", command as "COMMAND" }
+
+// A question that makes no sense on this globe.
+type BadQuestion { message: Text }
+
+fn cell_at(globe: Globe, address: Int) -> Cell {
+  globe.cell(address) else fail BadQuestion {
+    message: "there's no cell {address}: addresses run from 0 to {globe.cell_count() - 1}",
+  }
+}
+
+fn addresses(globe: Globe, cells: [Cell]) -> Text {
+  cells.map(cell => "{globe.address(cell)}").join(" ")
+}
 
 fn print_info(globe: Globe) {
   Console.print("cells: {globe.cell_count()}")
   Console.print("hexagons: {globe.cell_count() - 12}")
+  Console.print("pentagons: {addresses(globe, steps.pentagons(globe))}")
   Console.print("north pole: {globe.address(globe.north_pole())}")
   Console.print("south pole: {globe.address(globe.south_pole())}")
 }
 
-fn main() -> u8 {
-  options = cli.read<Options>("hexglobe") catch e { return cli.report(e) }
-  globe = Globe { size: options.size }
-  match options.command {
+fn print_neighbors(globe: Globe, cell: Cell) {
+  for heading in steps.exits(globe, cell) {
+    Console.print("{heading.name} {globe.address(steps.neighbor(globe, cell, heading))}")
+  }
+}
+
+fn print_cells(globe: Globe) {
+  for address in 0..globe.cell_count() {
+    cell = globe.cell(address) else panic("every address below the count has a cell")
+    neighbors = steps.exits(globe, cell).map(heading => steps.neighbor(globe, cell, heading))
+    Console.print("{address}: {addresses(globe, neighbors)}")
+  }
+}
+
+fn answer(globe: Globe, command: Command) -> u8 {
+  match command {
     :info => print_info(globe)
+    :neighbors(cell) => print_neighbors(globe, cell_at(globe, cell))
+    :cells => print_cells(globe)
   }
 
   0
+}
+
+fn report(exit_code: u8, message: Str) -> u8 {
+  io.report(exit_code, "hexglobe: {system.unquoted_line(message)}")
+}
+
+fn main() -> u8 {
+  options = cli.read<Options>("hexglobe") catch e { return cli.report(e) }
+  answer(Globe { size: options.size }, options.command) catch e { report(2, e.message) }
 }

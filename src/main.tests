@@ -14,6 +14,7 @@ test "info counts the cells" with scenarios {
     expect run_command("3 info") == printed("""
       cells: 92
       hexagons: 80
+      pentagons: 0 3 12 21 30 39 48 57 66 75 84 91
       north pole: 0
       south pole: 91
       """)
@@ -24,5 +25,40 @@ test "a size that's out of range is refused" with scenarios {
   with_tool(() => {
     expect run_command("{each(0, -1, 960_383_884)} info")
       == refused("SIZE must be 1 to 960383883 (see --help)")
+  })
+}
+
+test "neighbors go clockwise, and a pentagon lacks one heading" with scenarios {
+  with_tool(() => {
+    expect run_command("3 neighbors 5") == printed("ne 4\ne 7\nse 8\nsw 6\nw 3\nnw 2")
+    expect run_command("3 neighbors 1") == printed("ne 0\ne 19\nse 4\nsw 2\nw 76\nnw 73")
+    expect run_command("3 neighbors 0") == printed("ne 55\ne 37\nse 19\nsw 1\nw 73")
+  })
+}
+
+test "an address that's out of range is refused" with scenarios {
+  address = each(-1, 92)
+  with_tool(() => {
+    expect run_command("3 neighbors {address}")
+      == refused("there's no cell {address}: addresses run from 0 to 91")
+  })
+}
+
+test "the smallest globe is the twelve corners" with scenarios {
+  with_tool(() => {
+    expect run_command("1 cells") == printed("""
+      0: 7 5 3 1 9
+      1: 0 3 2 10 9
+      2: 3 4 11 10 1
+      3: 0 5 4 2 1
+      4: 5 6 11 2 3
+      5: 0 7 6 4 3
+      6: 7 8 11 4 5
+      7: 0 9 8 6 5
+      8: 9 10 11 6 7
+      9: 0 1 10 8 7
+      10: 1 2 11 8 9
+      11: 4 6 8 10 2
+      """)
   })
 }
