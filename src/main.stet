@@ -2,6 +2,7 @@
 import cli
 import io
 import system
+import ./faces { Face, Spot }
 import ./globe { Cell, Globe, GlobeSize }
 import ./steps
 
@@ -12,9 +13,11 @@ data Options {
 }
 
 type Command =
-  | info                  // count the cells, and list the pentagons
+  | info  // count the cells, and list the pentagons
   | neighbors(cell: Int)  // list a cell's neighbors, clockwise, with their headings
-  | cells                 // list every cell, followed by its neighbors
+  | cells  // list every cell, followed by its neighbors
+  | locate(cell: Int)  // list the faces that a cell lies on, with its weights on each
+  | address(face: Face, apex: Int, west: Int, east: Int)  // find the cell at a spot on a face
 
 Options is cli.Cli { size as "SIZE", command as "COMMAND" }
 
@@ -53,11 +56,27 @@ fn print_cells(globe: Globe) {
   }
 }
 
+fn print_spots(globe: Globe, cell: Cell) {
+  for spot in faces.spots(globe, cell) {
+    Console.print("face {spot.face}: apex {spot.apex}, west {spot.west}, east {spot.east}")
+  }
+}
+
+fn print_address(globe: Globe, spot: Spot) {
+  if not spot.is_on(globe) {
+    fail BadQuestion { message: "the weights must be 0 or more, and add up to {globe.size}" }
+  }
+
+  Console.print("{globe.address(spot.cell(globe))}")
+}
+
 fn answer(globe: Globe, command: Command) -> u8 {
   match command {
     :info => print_info(globe)
     :neighbors(cell) => print_neighbors(globe, cell_at(globe, cell))
     :cells => print_cells(globe)
+    :locate(cell) => print_spots(globe, cell_at(globe, cell))
+    :address(face, apex, west, east) => print_address(globe, Spot { face, apex, west, east })
   }
 
   0

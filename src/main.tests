@@ -62,3 +62,23 @@ test "the smallest globe is the twelve corners" with scenarios {
       """)
   })
 }
+
+test "a cell on a seam has one address from either face" with scenarios {
+  with_tool(() => {
+    expect run_command("3 locate 19") == printed("""
+      face 1: apex 2, west 0, east 1
+      face 2: apex 2, west 1, east 0
+      """)
+    expect run_command("3 address 1 2 0 1") == printed("19")
+    expect run_command("3 address 2 2 1 0") == printed("19")
+  })
+}
+
+test "a spot that isn't on a face is refused" with scenarios {
+  weights = each("1 1 0", "2 2 -1", "9223372036854775807 9223372036854775807 5")
+  with_tool(() => {
+    expect run_command("3 address 1 {weights}")
+      == refused("the weights must be 0 or more, and add up to 3")
+    expect run_command("3 address 21 1 1 1") == refused("FACE must be 1 to 20 (see --help)")
+  })
+}

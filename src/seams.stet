@@ -1,5 +1,5 @@
 // How a strip joins the next one.
-import ./globe { Globe, Strip }
+import ./globe { Cell, Globe, Strip }
 import ./lattice { Heading, Point }
 
 // The three edges that two strips share. The middle ones line up when the strips lie flat, but the
@@ -48,4 +48,35 @@ pub fn Seam.heading_to_west(self, heading: Heading) -> Heading {
     :middle => heading
     :south => heading.right()
   }
+}
+
+// The seam that a point on a strip's eastern border is on.
+pub fn eastern_seam(globe: Globe, at: Point) -> Seam? {
+  if at.y == 0 {
+    return if at.x < globe.size { :north } else { :middle }
+  }
+
+  if at.x == 2 * globe.size { return :south }
+  none
+}
+
+// The seam that was crossed to reach a point that's one step beyond a strip's western border.
+pub fn western_seam(globe: Globe, at: Point) -> Seam? {
+  if at.y > globe.size {
+    return if at.x < globe.size { :middle } else { :south }
+  }
+
+  if at.x < 0 { return :north }
+  none
+}
+
+// Returns the cell at any point of a strip, even one on a border that belongs to another strip.
+pub fn cell_at(globe: Globe, strip: Strip, at: Point) -> Cell {
+  require 0 <= at.x <= 2 * globe.size, 0 <= at.y <= globe.size
+  claim globe.has(result)
+
+  if at == globe.north_pole().at { return globe.north_pole() }
+  if at == globe.south_pole().at { return globe.south_pole() }
+  seam = eastern_seam(globe, at) else return Cell { strip, at }
+  Cell { strip: strip_to_east(strip), at: seam.point_to_east(globe, at) }
 }

@@ -1,7 +1,7 @@
 // Single steps from a cell to its neighbors.
 import ./globe { Cell, Globe, Strip }
 import ./lattice { Heading, Point }
-import ./seams { Seam, strip_to_east, strip_to_west }
+import ./seams { eastern_seam, strip_to_east, strip_to_west, western_seam }
 
 // A cell, and the way that someone on it faces. The heading is as the cell's own strip sees it.
 pub data Pose { cell: Cell, heading: Heading }
@@ -80,26 +80,6 @@ pub fn step(globe: Globe, from: Pose) -> Pose {
   } else {
     Pose { cell: Cell { strip, at: to }, heading: from.heading }
   }
-}
-
-// The seam that a point on a strip's eastern border is on.
-fn eastern_seam(globe: Globe, at: Point) -> Seam? {
-  if at.y == 0 {
-    return if at.x < globe.size { :north } else { :middle }
-  }
-
-  if at.x == 2 * globe.size { return :south }
-  none
-}
-
-// The seam that was crossed to reach a point that's one step beyond a strip's western border.
-fn western_seam(globe: Globe, at: Point) -> Seam? {
-  if at.y > globe.size {
-    return if at.x < globe.size { :middle } else { :south }
-  }
-
-  if at.x < 0 { return :north }
-  none
 }
 
 // Lists the headings that lead out of a cell, clockwise from the northeast.

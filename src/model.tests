@@ -1,0 +1,64 @@
+// A slow, plain globe to compare with. It knows nothing of strips or seams: a cell is a blend of
+// the solid's twelve corners, so faces that share corners share cells without being told to.
+
+// The corners of each face, as apex, west and east. 0 and 11 are the poles, 1 to 5 are the northern
+// circle, and 6 to 10 are the southern one.
+const face_corners: [[Int; 3]; 20] = [
+  [0, 1, 2],
+  [0, 2, 3],
+  [0, 3, 4],
+  [0, 4, 5],
+  [0, 5, 1],
+  [6, 1, 2],
+  [7, 2, 3],
+  [8, 3, 4],
+  [9, 4, 5],
+  [10, 5, 1],
+  [2, 6, 7],
+  [3, 7, 8],
+  [4, 8, 9],
+  [5, 9, 10],
+  [1, 10, 6],
+  [11, 6, 7],
+  [11, 7, 8],
+  [11, 8, 9],
+  [11, 9, 10],
+  [11, 10, 6],
+]
+
+pub data ModelCell {
+  spots: List<(Int, Int, Int, Int)> = [],  // a face, and the weights of its three corners
+  neighbors: Set<Int> = Set(),             // positions in the list of cells
+}
+
+fn blend(corners: [Int; 3], weights: [Int; 3]) -> List<Int> {
+  var shares = List.filled(12, 0)
+  for i in 0..3 { shares[corners[i]] = weights[i] }
+  shares
+}
+
+pub fn model_cells(size: Int) -> List<ModelCell> {
+  var positions = Map<List<Int>, Int>(), cells = List<ModelCell>()
+  for face, corners in face_corners {
+    var on_face = List<([Int; 3], Int)>()
+    for apex in 0..=size {
+      for west in 0..=size - apex {
+        weights = [apex, west, size - apex - west]
+        position = positions.get_or_insert(blend(corners, weights), cells.size)
+        if position == cells.size { cells.push(ModelCell {}) }
+        cells[position].spots.push((face + 1, apex, west, weights[2]))
+        on_face.push((weights, position))
+      }
+    }
+
+    // Neighbors differ by moving one share from one corner to another.
+    for (a, from) in on_face {
+      for (b, to) in on_face {
+        difference = (a[0] - b[0]).abs() + (a[1] - b[1]).abs() + (a[2] - b[2]).abs()
+        if difference == 2 { _ = cells[from].neighbors.add(to) }
+      }
+    }
+  }
+
+  cells
+}
