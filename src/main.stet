@@ -4,7 +4,9 @@ import io
 import system
 import ./faces { Face, Spot }
 import ./globe { Cell, Globe, GlobeSize }
-import ./steps
+import ./lattice { Heading }
+import ./steps { Pose }
+import ./walks { Side }
 
 // Answers questions about a globe of hexagons and twelve pentagons.
 data Options {
@@ -18,8 +20,16 @@ type Command =
   | cells  // list every cell, followed by its neighbors
   | locate(cell: Int)  // list the faces that a cell lies on, with its weights on each
   | address(face: Face, apex: Int, west: Int, east: Int)  // find the cell at a spot on a face
+  | walk(cell: Int, heading: Heading, steps: StepCount, Walk)  // walk straight on, across seams
+
+type StepCount = Int where it >= 0
+
+data Walk {
+  veer: Side?,  // pass pentagons on this side, instead of stopping
+}
 
 Options is cli.Cli { size as "SIZE", command as "COMMAND" }
+Walk is cli.Cli { veer as "--veer" }
 
 // A question that makes no sense on this globe.
 type BadQuestion { message: Text }
@@ -70,6 +80,36 @@ fn print_address(globe: Globe, spot: Spot) {
   Console.print("{globe.address(spot.cell(globe))}")
 }
 
+fn print_pose(globe: Globe, pose: Pose) {
+  Console.print("{globe.address(pose.cell)} {pose.heading.name}")
+}
+
+// Returns the exit code, which is 1 if a pentagon cut the walk short.
+fn print_walk(globe: Globe, start: Pose, step_count: StepCount, veer: Side?) -> u8 {
+  if not steps.can_step(globe, start) {
+    address = globe.address(start.cell)
+    fail BadQuestion { message: "cell {address} is a pentagon, with no {start.heading.name} side" }
+  }
+
+  var pose = start
+  print_pose(globe, pose)
+  for done in 0..step_count {
+    arrival = steps.step(globe, pose)
+    pose = walks.onward(globe, arrival, veer) else {
+      Console.print("{globe.address(arrival.cell)}")
+      if done + 1 == step_count { return 0 }
+      return report(
+        1,
+        "stopped at a pentagon after {(done + 1).with_noun("step", "steps")} (see --veer)",
+      )
+    }
+
+    print_pose(globe, pose)
+  }
+
+  0
+}
+
 fn answer(globe: Globe, command: Command) -> u8 {
   match command {
     :info => print_info(globe)
@@ -77,6 +117,9 @@ fn answer(globe: Globe, command: Command) -> u8 {
     :cells => print_cells(globe)
     :locate(cell) => print_spots(globe, cell_at(globe, cell))
     :address(face, apex, west, east) => print_address(globe, Spot { face, apex, west, east })
+    :walk(cell, heading, step_count, walk) => {
+      return print_walk(globe, Pose { cell: cell_at(globe, cell), heading }, step_count, walk.veer)
+    }
   }
 
   0

@@ -82,3 +82,28 @@ test "a spot that isn't on a face is refused" with scenarios {
     expect run_command("3 address 21 1 1 1") == refused("FACE must be 1 to 20 (see --help)")
   })
 }
+
+test "a walk carries its heading across seams" with scenarios {
+  with_tool(() => {
+    // Across a northern seam, across a southern one, and across the two ends of the map.
+    expect run_command("3 walk 2 e 3") == printed("2 e\n4 e\n20 se\n23 se")
+    expect run_command("3 walk 15 e 2") == printed("15 e\n17 e\n33 ne")
+    expect run_command("3 walk 6 w 1") == printed("6 w\n82 w")
+    expect run_command("3 walk 5 e 0") == printed("5 e")
+  })
+}
+
+test "a walk stops at a pentagon, unless it may veer" with scenarios {
+  with_tool(() => {
+    expect run_command("3 walk 2 ne 2") == printed("2 ne\n1 ne\n0")
+    expect run_command("3 walk 2 ne 3") == CommandResult {
+      exit_code: 1,
+      stdout: "2 ne\n1 ne\n0\n",
+      stderr: "hexglobe: stopped at a pentagon after 2 steps (see --veer)\n",
+    }
+
+    expect run_command("3 walk 1 ne 2 --veer left") == printed("1 ne\n0 ne\n55 sw")
+    expect run_command("3 walk 1 ne 2 --veer right") == printed("1 ne\n0 e\n37 sw")
+    expect run_command("3 walk 0 nw 1") == refused("cell 0 is a pentagon, with no nw side")
+  })
+}
