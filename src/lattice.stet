@@ -41,3 +41,9 @@ pub fn Heading.opposite(self) -> Heading { @right().right().right() }
 pub fn Point.moved(self, heading: Heading, steps: Int = 1) -> Point {
   Point { x: @x + heading.dx * steps, y: @y + heading.dy * steps }
 }
+
+// The fewest steps between two points on an endless flat lattice.
+pub fn flat_distance(from: Point, to: Point) -> Int {
+  (dx, dy) = (to.x - from.x, to.y - from.y)
+  max(max(dx.abs(), dy.abs()), (dx + dy).abs())
+}

@@ -1,5 +1,7 @@
 // A slow, plain globe to compare with. It knows nothing of strips or seams: a cell is a blend of
 // the solid's twelve corners, so faces that share corners share cells without being told to.
+import ./faces { Spot }
+import ./globe { Cell, Globe }
 
 // The corners of each face, as apex, west and east. 0 and 11 are the poles, 1 to 5 are the northern
 // circle, and 6 to 10 are the southern one.
@@ -61,4 +63,25 @@ pub fn model_cells(size: Int) -> List<ModelCell> {
   }
 
   cells
+}
+
+// Counts the steps from one cell to each of the others, by a breadth-first search.
+pub fn model_distances(cells: [ModelCell], from: Int) -> Map<Int, Int> {
+  var distances = Map.of_pairs([(from, 0)]), queue = Deque<Int>()
+  queue.push_back(from)
+  while queue.pop_front() is some(position) {
+    for next in cells[position].neighbors {
+      if distances.has(next) { continue }
+      distances[next] = distances[position] + 1
+      queue.push_back(next)
+    }
+  }
+
+  distances
+}
+
+// The real cell that a model's cell stands for.
+pub fn real_cell(globe: Globe, cell: ModelCell) -> Cell {
+  (face, apex, west, east) = cell.spots[0]
+  Spot { face, apex, west, east }.cell(globe)
 }
