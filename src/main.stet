@@ -2,6 +2,7 @@
 import cli
 import io
 import system
+import ./distances
 import ./faces { Face, Spot }
 import ./globe { Cell, Globe, GlobeSize }
 import ./lattice { Heading }
@@ -21,6 +22,8 @@ type Command =
   | locate(cell: Int)  // list the faces that a cell lies on, with its weights on each
   | address(face: Face, apex: Int, west: Int, east: Int)  // find the cell at a spot on a face
   | walk(cell: Int, heading: Heading, steps: StepCount, Walk)  // walk straight on, across seams
+  | distance(from: Int, to: Int)  // count the fewest steps between two cells
+  | path(from: Int, to: Int)  // list the cells and headings of a shortest path
 
 type StepCount = Int where it >= 0
 
@@ -110,6 +113,16 @@ fn print_walk(globe: Globe, start: Pose, step_count: StepCount, veer: Side?) -> 
   0
 }
 
+fn print_path(globe: Globe, from: Cell, to: Cell) {
+  var cell = from
+  while distances.heading_toward(globe, cell, to) is some(heading) {
+    print_pose(globe, Pose { cell, heading })
+    cell = steps.neighbor(globe, cell, heading)
+  }
+
+  Console.print("{globe.address(cell)}")
+}
+
 fn answer(globe: Globe, command: Command) -> u8 {
   match command {
     :info => print_info(globe)
@@ -120,6 +133,10 @@ fn answer(globe: Globe, command: Command) -> u8 {
     :walk(cell, heading, step_count, walk) => {
       return print_walk(globe, Pose { cell: cell_at(globe, cell), heading }, step_count, walk.veer)
     }
+    :distance(from, to) => {
+      Console.print("{distances.distance(globe, cell_at(globe, from), cell_at(globe, to))}")
+    }
+    :path(from, to) => print_path(globe, cell_at(globe, from), cell_at(globe, to))
   }
 
   0

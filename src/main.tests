@@ -107,3 +107,14 @@ test "a walk stops at a pentagon, unless it may veer" with scenarios {
     expect run_command("3 walk 0 nw 1") == refused("cell 0 is a pentagon, with no nw side")
   })
 }
+
+test "distances and paths cross seams" with scenarios {
+  with_tool(() => {
+    expect run_command("3 distance 0 91") == printed("9")
+    expect run_command("3 distance 6 82") == printed("1")
+    expect run_command("3 distance 5 5") == printed("0")
+    expect run_command("3 path 2 23") == printed("2 e\n4 e\n20 se\n23")
+    expect run_command("3 path 5 5") == printed("5")
+    expect run_command("3 path 5 92") == refused("there's no cell 92: addresses run from 0 to 91")
+  })
+}

@@ -9,3 +9,10 @@ expect() {
 largest=960383883
 
 expect "$("$PROGRAM" $largest info | head -n 1)" "cells: 9223372027261576892"
+expect "$("$PROGRAM" $largest distance 0 9223372027261576891)" $((3 * largest))
+
+# A long path has a line for each cell on it.
+from=123456789012
+to=876543210987
+steps=$("$PROGRAM" 300000 distance $from $to)
+expect "$("$PROGRAM" 300000 path $from $to | wc -l)" $((steps + 1))
