@@ -3,6 +3,8 @@
 // x counts steps to the southeast, and y counts steps to the southwest.
 pub data Point { x: Int, y: Int }
 
+pub type StepCount = Int where it >= 0
+
 // The six directions, clockwise, as the map shows them.
 pub table Heading | dx: Int | dy: Int {
   ne              | 0       | -1

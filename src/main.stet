@@ -5,7 +5,8 @@ import system
 import ./distances
 import ./faces { Face, Spot }
 import ./globe { Cell, Globe, GlobeSize }
-import ./lattice { Heading }
+import ./lattice { Heading, StepCount }
+import ./rings
 import ./steps { Pose }
 import ./walks { Side }
 
@@ -24,8 +25,7 @@ type Command =
   | walk(cell: Int, heading: Heading, steps: StepCount, Walk)  // walk straight on, across seams
   | distance(from: Int, to: Int)  // count the fewest steps between two cells
   | path(from: Int, to: Int)  // list the cells and headings of a shortest path
-
-type StepCount = Int where it >= 0
+  | ring(cell: Int, steps: StepCount)  // list the cells that are exactly so many steps away
 
 data Walk {
   veer: Side?,  // pass pentagons on this side, instead of stopping
@@ -123,6 +123,10 @@ fn print_path(globe: Globe, from: Cell, to: Cell) {
   Console.print("{globe.address(cell)}")
 }
 
+fn print_ring(globe: Globe, center: Cell, radius: StepCount) {
+  for cell in rings.ring(globe, center, radius) { Console.print("{globe.address(cell)}") }
+}
+
 fn answer(globe: Globe, command: Command) -> u8 {
   match command {
     :info => print_info(globe)
@@ -137,6 +141,7 @@ fn answer(globe: Globe, command: Command) -> u8 {
       Console.print("{distances.distance(globe, cell_at(globe, from), cell_at(globe, to))}")
     }
     :path(from, to) => print_path(globe, cell_at(globe, from), cell_at(globe, to))
+    :ring(cell, radius) => print_ring(globe, cell_at(globe, cell), radius)
   }
 
   0

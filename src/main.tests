@@ -118,3 +118,13 @@ test "distances and paths cross seams" with scenarios {
     expect run_command("3 path 5 92") == refused("there's no cell 92: addresses run from 0 to 91")
   })
 }
+
+test "rings grow from the center, and end at the far side" with scenarios {
+  with_tool(() => {
+    expect run_command("3 ring 5 0") == printed("5")
+    expect run_command("3 ring 5 1") == printed("2\n3\n4\n6\n7\n8")
+    expect run_command("3 ring 0 9") == printed("91")
+    expect run_command("3 ring 0 {each(10, Int.max_value())}") == CommandResult {}
+    expect run_command("3 ring 0 -1").exit_code == 2
+  })
+}

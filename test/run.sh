@@ -16,3 +16,6 @@ from=123456789012
 to=876543210987
 steps=$("$PROGRAM" 300000 distance $from $to)
 expect "$("$PROGRAM" 300000 path $from $to | wc -l)" $((steps + 1))
+
+# A ring around a pentagon has five sides.
+expect "$("$PROGRAM" $largest ring 0 100000 | wc -l)" 500000
