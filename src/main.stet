@@ -2,11 +2,13 @@
 import cli
 import io
 import system
+import unicode
 import ./distances
 import ./faces { Face, Spot }
 import ./globe { Cell, Globe, GlobeSize }
 import ./lattice { Heading, StepCount }
 import ./rings
+import ./starts
 import ./steps { Pose }
 import ./walks { Side }
 
@@ -26,13 +28,21 @@ type Command =
   | distance(from: Int, to: Int)  // count the fewest steps between two cells
   | path(from: Int, to: Int)  // list the cells and headings of a shortest path
   | ring(cell: Int, steps: StepCount)  // list the cells that are exactly so many steps away
+  | starts(cells: Players, Starts)  // check how evenly the players' starting cells are spaced
+
+type Players = List<Int> where it.size >= 2, "must list two cells or more"
 
 data Walk {
   veer: Side?,  // pass pentagons on this side, instead of stopping
 }
 
+data Starts {
+  tolerance: StepCount = 0,  // the widest spread that still counts as even
+}
+
 Options is cli.Cli { size as "SIZE", command as "COMMAND" }
 Walk is cli.Cli { veer as "--veer" }
+Starts is cli.Cli { tolerance as "--tolerance STEPS" }
 
 // A question that makes no sense on this globe.
 type BadQuestion { message: Text }
@@ -127,6 +137,39 @@ fn print_ring(globe: Globe, center: Cell, radius: StepCount) {
   for cell in rings.ring(globe, center, radius) { Console.print("{globe.address(cell)}") }
 }
 
+// Returns the exit code, which is 1 if the starts are uneven.
+fn print_starts(globe: Globe, players: Players, tolerance: StepCount) -> u8 {
+  var cells = List<Cell>(), taken = Set<Int>()
+  for address in players {
+    cells.push(cell_at(globe, address))
+    if not taken.add(address) {
+      fail BadQuestion { message: "two players start on cell {address}" }
+    }
+  }
+
+  spacing = starts.judge(globe, cells, tolerance)
+  var rows = List<List<Text>>()
+  for player, address in players {
+    rows.push(table_row("cell {address}", spacing.rivals[player]))
+  }
+
+  rows.push(table_row("spread", spacing.spreads))
+  alignments =
+    List.filled_by(players.size, column => if column == 0 { unicode.Align.left } else { :right })
+
+  Console.print("steps to rivals, nearest first:")
+  Console.print(unicode.format_table(rows, alignments).trim_end())
+  verdict = if spacing.is_even { "even: no" } else { "uneven: a" }
+  Console.print("{verdict} spread is above {tolerance.with_noun("step", "steps")}")
+  if spacing.is_even { 0 } else { 1 }
+}
+
+fn table_row(title: Str, numbers: [Int]) -> List<Text> {
+  var row: List<Text> = [title]
+  for number in numbers { row.push("{number}") }
+  row
+}
+
 fn answer(globe: Globe, command: Command) -> u8 {
   match command {
     :info => print_info(globe)
@@ -142,6 +185,7 @@ fn answer(globe: Globe, command: Command) -> u8 {
     }
     :path(from, to) => print_path(globe, cell_at(globe, from), cell_at(globe, to))
     :ring(cell, radius) => print_ring(globe, cell_at(globe, cell), radius)
+    :starts(players, options) => return print_starts(globe, players, options.tolerance)
   }
 
   0

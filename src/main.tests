@@ -128,3 +128,27 @@ test "rings grow from the center, and end at the far side" with scenarios {
     expect run_command("3 ring 0 -1").exit_code == 2
   })
 }
+
+test "starts are judged against the tolerance" with scenarios {
+  report = """
+    steps to rivals, nearest first:
+    cell 0   3  6
+    cell 3   3  3
+    cell 12  3  6
+    spread   0  3
+    """
+  with_tool(() => {
+    expect run_command("3 starts 0 3 12")
+      == CommandResult { exit_code: 1, stdout: "{report}\nuneven: a spread is above 0 steps\n" }
+    expect run_command("3 starts 0 3 12 --tolerance 3")
+      == printed("{report}\neven: no spread is above 3 steps")
+  })
+}
+
+test "starts need two players, on different cells" with scenarios {
+  with_tool(() => {
+    expect run_command("3 starts 5") == refused("CELLS: must list two cells or more (see --help)")
+    expect run_command("3 starts 5 9 5") == refused("two players start on cell 5")
+    expect run_command("3 starts 5 92") == refused("there's no cell 92: addresses run from 0 to 91")
+  })
+}

@@ -19,3 +19,6 @@ expect "$("$PROGRAM" 300000 path $from $to | wc -l)" $((steps + 1))
 
 # A ring around a pentagon has five sides.
 expect "$("$PROGRAM" $largest ring 0 100000 | wc -l)" 500000
+
+pentagons=$("$PROGRAM" $largest info | sed -n 's/^pentagons: //p')
+expect "$("$PROGRAM" $largest starts $pentagons | tail -n 1)" "even: no spread is above 0 steps"

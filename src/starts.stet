@@ -1,0 +1,116 @@
+// Judges how evenly the players' starting cells are spaced.
+import ./distances { distance }
+import ./globe { Cell, Globe }
+import ./lattice { StepCount }
+
+pub data Spacing {
+  // For each player, the steps to each rival, nearest first.
+  rivals: List<List<Int>>,
+  // How much the players differ in the steps to their nearest rival, their second nearest, and so
+  // on.
+  spreads: List<Int>,
+  is_even: Bool,
+}
+
+pub fn judge(globe: Globe, starts: [Cell], tolerance: StepCount) -> Spacing {
+  require starts.size >= 2, every start in starts { globe.has(start) }
+  claim result.rivals.size == starts.size
+  claim every player, steps in result.rivals { steps == steps_to_rivals(globe, starts, player) }
+  claim result.is_even == every rank in 0..starts.size - 1 {
+    every a in result.rivals {
+      every b in result.rivals { a[rank] - b[rank] <= tolerance }
+    }
+  }
+
+  rivals = List.filled_by(starts.size, player => steps_to_rivals(globe, starts, player))
+  spreads = List.filled_by(starts.size - 1, rank => spread(rivals, rank))
+  is_even = spreads.all(steps => steps <= tolerance)
+  Spacing { rivals, spreads, is_even }
+}
+
+fn steps_to_rivals(globe: Globe, starts: [Cell], player: Size) -> List<Int> {
+  require player < starts.size, every start in starts { globe.has(start) }
+  claim result.size == starts.size - 1 and result.is_sorted()
+  claim is_permutation(
+    result,
+    (starts[..player] + starts[player + 1..]).map(rival => distance(globe, starts[player], rival)),
+  )
+
+  others = starts[..player] + starts[player + 1..]
+  others.map(rival => distance(globe, starts[player], rival)).sorted()
+}
+
+fn spread(rivals: [List<Int>], rank: Size) -> Int {
+  require rivals.size > 0, every steps in rivals { rank < steps.size }
+  claim every a in rivals {
+    every b in rivals { a[rank] - b[rank] <= result }
+  }
+
+  claim any a in rivals {
+    any b in rivals { a[rank] - b[rank] == result }
+  }
+
+  nearest = rivals.min_by(steps => steps[rank]) else panic("there are players")
+  furthest = rivals.max_by(steps => steps[rank]) else panic("there are players")
+  furthest[rank] - nearest[rank]
+}
+
+// If starts are called even, nobody has a rival on their doorstep while another player has room.
+pub proof fn nobody_is_crowded_alone(
+  globe: Globe,
+  starts: [Cell],
+  tolerance: StepCount,
+  crowded: Size,
+  rival: Size,
+  other: Size,
+) {
+  require starts.size >= 2, every start in starts { globe.has(start) }
+  require crowded < starts.size, rival < starts.size, other < starts.size, rival != crowded
+  claim if judge(globe, starts, tolerance).is_even {
+    any i in 0..starts.size {
+      i != other
+        and distance(globe, starts[other], starts[i])
+          <= distance(globe, starts[crowded], starts[rival]) + tolerance
+    }
+  }
+
+  spacing = judge(globe, starts, tolerance)
+  prove spacing.rivals[crowded] == steps_to_rivals(globe, starts, crowded)
+  prove spacing.rivals[other] == steps_to_rivals(globe, starts, other)
+  prove if spacing.is_even {
+    spacing.rivals[other][0] - spacing.rivals[crowded][0] <= tolerance
+  }
+
+  nearest_rival_is_first(globe, starts, crowded)
+  nearest_rival_is_first(globe, starts, other)
+}
+
+proof fn nearest_rival_is_first(globe: Globe, starts: [Cell], player: Size) {
+  require starts.size >= 2, player < starts.size, every start in starts { globe.has(start) }
+  claim every i in 0..starts.size {
+    if i != player {
+      steps_to_rivals(globe, starts, player)[0] <= distance(globe, starts[player], starts[i])
+    }
+  }
+
+  claim any i in 0..starts.size {
+    i != player
+      and steps_to_rivals(globe, starts, player)[0] == distance(globe, starts[player], starts[i])
+  }
+
+  others = starts[..player] + starts[player + 1..]
+  unsorted = others.map(rival => distance(globe, starts[player], rival))
+  sorted = steps_to_rivals(globe, starts, player)
+  prove every steps in unsorted { sorted.has(steps) and sorted[0] <= steps }
+  prove every i in 0..starts.size {
+    if i != player {
+      unsorted[if i < player { i } else { i - 1 }] == distance(globe, starts[player], starts[i])
+    }
+  }
+
+  prove unsorted.has(sorted[0])
+  if unsorted.find(sorted[0]) is some(at) {
+    i = if at < player { at } else { at + 1 }
+    prove sorted[0] == distance(globe, starts[player], starts[i])
+  }
+}

@@ -1,0 +1,46 @@
+import ./model { model_cells, model_distances, real_cell }
+import ./steps
+
+type Tolerance = Int where 0 <= it <= 3
+
+fn cells_at(globe: Globe, addresses: [Int]) -> List<Cell> {
+  addresses.map(address => globe.cell(address) else panic("it's in range"))
+}
+
+test "the twelve pentagons are evenly spaced" {
+  globe = Globe { size: each(1, 4, 1_000_000) }
+  spacing = judge(globe, steps.pentagons(globe), 0)
+  expect spacing.is_even
+  expect spacing.rivals[0] == [1, 1, 1, 1, 1, 2, 2, 2, 2, 2, 3].map(edges => edges * globe.size)
+}
+
+test "a player between two others is squeezed, though all have equally near rivals" {
+  globe = Globe { size: 3 }
+  starts = cells_at(globe, [0, 3, 12])
+  expect judge(globe, starts, 2).spreads == [0, 3]
+  expect not judge(globe, starts, 2).is_even
+  expect judge(globe, starts, 3).is_even
+}
+
+test "the verdict matches a search of the model" (
+  first: u8,
+  second: u8,
+  more: List<u8>,
+  tolerance: Tolerance,
+) {
+  globe = Globe { size: 2 }
+  model = model_cells(globe.size)
+  positions = ([first, second] + more).map(pick => Int(pick) % model.size)
+  expected = positions.map(from => {
+    steps_away = model_distances(model, from)
+    var steps = positions.map(to => steps_away[to]).sorted()
+    _ = steps.remove(0)  // This is the player's own start.
+    steps
+  })
+
+  spacing = judge(globe, positions.map(i => real_cell(globe, model[i])), tolerance)
+  expect spacing.rivals == expected
+  expect spacing.is_even == expected.all(a => expected.all(b => every i in 0..a.size {
+    (a[i] - b[i]).abs() <= tolerance
+  }))
+}
