@@ -5,6 +5,7 @@ import system
 import unicode
 import ./distances
 import ./faces { Face, Spot }
+import ./flat_map
 import ./globe { Cell, Globe, GlobeSize }
 import ./lattice { Heading, StepCount }
 import ./rings
@@ -29,6 +30,7 @@ type Command =
   | path(from: Int, to: Int)  // list the cells and headings of a shortest path
   | ring(cell: Int, steps: StepCount)  // list the cells that are exactly so many steps away
   | starts(cells: Players, Starts)  // check how evenly the players' starting cells are spaced
+  | map  // print the globe unfolded, with labels on the edges that join
 
 type Players = List<Int> where it.size >= 2, "must list two cells or more"
 
@@ -170,6 +172,11 @@ fn table_row(title: Str, numbers: [Int]) -> List<Text> {
   row
 }
 
+fn print_map(globe: Globe) {
+  io.with_stdout(add => flat_map.draw(globe, add))
+  Console.print("\n{flat_map.legend}")
+}
+
 fn answer(globe: Globe, command: Command) -> u8 {
   match command {
     :info => print_info(globe)
@@ -186,6 +193,7 @@ fn answer(globe: Globe, command: Command) -> u8 {
     :path(from, to) => print_path(globe, cell_at(globe, from), cell_at(globe, to))
     :ring(cell, radius) => print_ring(globe, cell_at(globe, cell), radius)
     :starts(players, options) => return print_starts(globe, players, options.tolerance)
+    :map => print_map(globe)
   }
 
   0
@@ -197,5 +205,10 @@ fn report(exit_code: u8, message: Str) -> u8 {
 
 fn main() -> u8 {
   options = cli.read<Options>("hexglobe") catch e { return cli.report(e) }
-  answer(Globe { size: options.size }, options.command) catch e { report(2, e.message) }
+  answer(Globe { size: options.size }, options.command) catch e {
+    match e {
+      BadQuestion(question) => report(2, question.message)
+      io.Error(reason) => report(101, "output was lost: {reason}")
+    }
+  }
 }

@@ -152,3 +152,20 @@ test "starts need two players, on different cells" with scenarios {
     expect run_command("3 starts 5 92") == refused("there's no cell 92: addresses run from 0 to 91")
   })
 }
+
+test "the map of the smallest globe" with scenarios {
+  with_tool(() => {
+    expect run_command("1 map") == printed("""
+            0*   (0)   (0)   (0)   (0)
+           A B   B C   C D   D E   E A
+         1*----3*----5*----7*----9*---(1)
+          K   / \\   / \\   / \\   / \\   / K
+            2*----4*----6*----8*---10*---(2)
+             F   G G   H H   I I   J J   F
+              11*   (11)  (11)  (11)  (11)
+
+      Edges with the same letter join. North is up. A star marks a pentagon.
+      Brackets mark a repeat of a cell. Read its headings from where it has none.
+      """)
+  })
+}

@@ -22,3 +22,7 @@ expect "$("$PROGRAM" $largest ring 0 100000 | wc -l)" 500000
 
 pentagons=$("$PROGRAM" $largest info | sed -n 's/^pentagons: //p')
 expect "$("$PROGRAM" $largest starts $pentagons | tail -n 1)" "even: no spread is above 0 steps"
+
+# A map has a line for each row of cells and each gap between rows, and then its legend.
+expect "$("$PROGRAM" 300 map | wc -l)" $((6 * 300 + 1 + 3))
+expect "$("$PROGRAM" 300 cells | awk 'NF == 6' | wc -l)" 12

@@ -1,0 +1,114 @@
+// Draws the globe unfolded, as text: the five strips lie side by side, joined at their middle
+// seams.
+//
+// Lines of cells alternate with lines that trace the faces' edges. A fold is drawn as a line, and a
+// cut as its label. Each cut is on the map twice, once for each of the faces that it parts.
+import ./globe { Globe, Strip }
+import ./lattice { Point }
+import ./seams { cell_at, strip_to_east }
+import ./steps { is_pentagon }
+
+pub const legend = """
+  Edges with the same letter join. North is up. A star marks a pentagon.
+  Brackets mark a repeat of a cell. Read its headings from where it has none.
+  """
+
+// These are by the strip to the east of the cut.
+const northern_labels: [Str; 5] = ["A", "B", "C", "D", "E"]
+const southern_labels: [Str; 5] = ["F", "G", "H", "I", "J"]
+
+// The one middle seam that's cut, which makes the map's two ends.
+const end_label = "K"
+
+// Passes the map to `add` a piece at a time, since even one line can be too long to hold.
+pub fn draw<E>(globe: Globe, add: fn([u8]) fails E) {
+  for row in 0..=3 * globe.size {
+    draw_cells(globe, row, add)
+    if row < 3 * globe.size { draw_edges_below(globe, row, add) }
+  }
+}
+
+fn draw_cells<E>(globe: Globe, row: Int, add: fn([u8]) fails E) {
+  is_fold = row == globe.size or row == 2 * globe.size
+  var pen = Pen {}
+  for_each_point(globe, row, (strip, at) => {
+    if is_drawn_by_next_strip(globe, strip, at) { return }
+    name = cell_name(globe, strip, at)
+    gap = if is_fold and pen.column > 0 { "-" } else { " " }
+    add(pen.write(name, column_of(globe, strip, at) - (name.size - 1) / 2, gap))
+  })
+
+  add("\n")
+}
+
+fn draw_edges_below<E>(globe: Globe, row: Int, add: fn([u8]) fails E) {
+  slant = cell_width(globe) / 4
+  var pen = Pen {}
+  for_each_point(globe, row, (strip, at) => {
+    column = column_of(globe, strip, at)
+    if southwest_edge(globe, strip, at) is some(mark) { add(pen.write(mark, column - slant, " ")) }
+    if southeast_edge(globe, strip, at) is some(mark) { add(pen.write(mark, column + slant, " ")) }
+  })
+
+  add("\n")
+}
+
+// Visits the points that are `row` steps below the north pole, from west to east.
+fn for_each_point<E>(globe: Globe, row: Int, visit: fn(Strip, Point) fails E) {
+  for strip in 0..5 {
+    for x in max(0, row - globe.size)..=min(2 * globe.size, row) {
+      visit(strip, Point { x, y: row - x })
+    }
+  }
+}
+
+fn is_drawn_by_next_strip(globe: Globe, strip: Strip, at: Point) -> Bool {
+  strip < 4 and at.y == 0 and at.x >= globe.size
+}
+
+fn cell_name(globe: Globe, strip: Strip, at: Point) -> Text {
+  cell = cell_at(globe, strip, at)
+  address = globe.address(cell)
+  if cell.strip != strip { return "({address})" }
+  if is_pentagon(globe, cell) { "{address}*" } else { "{address}" }
+}
+
+// The mark for the step to the southwest of a point, if that runs along a face's edge.
+fn southwest_edge(globe: Globe, strip: Strip, at: Point) -> Str? {
+  if at.y == globe.size { return none }
+  if at.x == 0 { return northern_labels[strip] }
+  if at.x == globe.size { return "/" }
+  if at.x == 2 * globe.size { return southern_labels[strip_to_east(strip)] }
+  none
+}
+
+fn southeast_edge(globe: Globe, strip: Strip, at: Point) -> Str? {
+  if at.x == 2 * globe.size or is_drawn_by_next_strip(globe, strip, at) { return none }
+  is_northern = at.x < globe.size
+  if at.y == 0 {
+    return if is_northern { northern_labels[strip_to_east(strip)] } else { end_label }
+  }
+
+  if at.y < globe.size { return none }
+  if not is_northern { return southern_labels[strip] }
+  if strip == 0 { end_label } else { "\\" }
+}
+
+// There's room for the longest address, its brackets and a space. It's even, since each row is
+// shifted by half a cell.
+fn cell_width(globe: Globe) -> Int { ("{globe.cell_count() - 1}".size + 3).round_up(2) }
+
+fn column_of(globe: Globe, strip: Strip, at: Point) -> Int {
+  half_cells = (2 * strip + 1) * globe.size + at.x - at.y + 1
+  half_cells * (cell_width(globe) / 2)
+}
+
+// How far along a line the drawing has got.
+type Pen { column: Int = 0 }
+
+// Returns the piece of the line that fills the gap up to `column`, and puts the text there.
+fn Pen.write(edit self, text: Str, column: Int, gap: Str) -> Text {
+  piece = gap.repeat(column - @column) + text
+  @column = column + text.size
+  piece
+}

@@ -1,0 +1,94 @@
+// These tests read the printed map as a person would, and check it against the globe.
+import ./distances { distance }
+import ./globe { Cell }
+import ./steps
+
+data Word { text: Text, middle: Int }
+
+// Sizes whose addresses have two, three and four digits.
+const sizes = [1, 2, 3, 4, 10]
+
+fn words_in(line: Str) -> List<Word> {
+  var words = List<Word>(), at = 0
+  for text in line.replace("-", " ").split(' ') {
+    if not text.is_empty() { words.push(Word { text, middle: at + (text.size - 1) / 2 }) }
+    at += text.size + 1
+  }
+
+  words
+}
+
+// Even lines hold cells, and odd lines hold the marks of edges.
+fn read_map(globe: Globe) -> List<List<Word>> {
+  var bytes = List<u8>()
+  draw(globe, piece => bytes.extend(piece))
+  text = bytes.into_text() else panic("a map is text")
+  text.lines().map(line => words_in(line))
+}
+
+fn Word.address(self) -> Int {
+  @text.trim_chars(ascii_set("()*")).to_int() else panic("not a cell")
+}
+
+fn Word.cell(self, globe: Globe) -> Cell { globe.cell(@address()) else panic("no such cell") }
+
+fn Word.is_repeat(self) -> Bool { @text.starts_with("(") }
+
+fn nearest(line: [Word], column: Int) -> Word {
+  line.min_by(word => (word.middle - column).abs()) else panic("a line is never empty")
+}
+
+test "each cell is shown once without brackets, with a star if it's a pentagon" {
+  globe = Globe { size: each(sizes) }
+  lines = read_map(globe)
+  var shown = List<Int>()
+  for i in 0..lines.size by 2 {
+    for word in lines[i].filter(word => not word.is_repeat()) {
+      shown.push(word.address())
+      expect word.text.ends_with("*") == (steps.exits(globe, word.cell(globe)).size == 5)
+    }
+  }
+
+  expect shown.sorted() == List.filled_by(globe.cell_count(), address => address)
+}
+
+test "a cell's neighbors are drawn where their headings point" {
+  globe = Globe { size: each(sizes) }
+  lines = read_map(globe)
+  var neighbors_seen = 0
+  for i in 0..lines.size by 2 {
+    for word in lines[i].filter(word => not word.is_repeat()) {
+      for heading in steps.exits(globe, word.cell(globe)) {
+        line = lines.get(i + 2 * (heading.dx + heading.dy)) else continue
+        column = word.middle + (heading.dx - heading.dy) * cell_width(globe) / 2
+        beside = line.first_where(other => other.middle == column) else continue
+
+        // Near the tip of a gap, the cell that's next on the page is across the gap.
+        if beside.address() == word.address() { continue }
+        expect beside.cell(globe) == steps.neighbor(globe, word.cell(globe), heading)
+        neighbors_seen += 1
+      }
+    }
+  }
+
+  expect neighbors_seen >= 3 * globe.cell_count()
+}
+
+test "each of the eleven labels is on two edges, which have the same cells" {
+  globe = Globe { size: each(sizes) }
+  lines = read_map(globe)
+  var counts = Map<(Text, Int, Int), Int>(), labels = Set<Text>()
+  for i in 1..lines.size by 2 {
+    for mark in lines[i] {
+      (above, below) = (nearest(lines[i - 1], mark.middle), nearest(lines[i + 1], mark.middle))
+      expect distance(globe, above.cell(globe), below.cell(globe)) == 1
+      if mark.text is "/" | "\\" { continue }
+      counts.increment((mark.text, above.address(), below.address()))
+      _ = labels.add(mark.text)
+    }
+  }
+
+  expect labels.size == 11
+  expect counts.size == 11 * globe.size
+  expect counts.all((_, count) => count == 2)
+}
