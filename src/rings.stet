@@ -42,57 +42,79 @@ fn ring_in_strip(globe: Globe, center: Cell, radius: StepCount, strip: Strip) ->
   }
 
   centers = images(globe, center, strip)
-  points = centers.flat_map(image => flat_ring(globe, image, radius))
+  cells = centers.flat_map(image => ring_around_image(globe, center, radius, strip, image))
   prove every cell: Cell {
-    if cell.strip == strip and is_on_ring(globe, center, radius, cell) { points.has(cell.at) }
+    if cell.strip == strip and is_on_ring(globe, center, radius, cell) { cells.has(cell) }
   } by {
-    prove any image in centers { is_on_flat_ring(globe, image, radius, cell.at) }
+    prove any image in centers { is_on_flat_ring(image, radius, cell.at) }
   }
 
-  cells = points.map(at => Cell { strip, at })
-  prove every cell: Cell {
-    if cell.strip == strip and points.has(cell.at) { cells.has(cell) }
-  }
-
-  cells.filter(cell => is_on_ring(globe, center, radius, cell))
+  cells
 }
 
-spec fn is_on_flat_ring(globe: Globe, center: Point, radius: Int, at: Point) -> Bool {
-  (dx, dy) = (at.x - center.x, at.y - center.y)
-  0 <= at.x <= 2 * globe.size
-    and 0 <= at.y <= globe.size
-    and max(max(dx.abs(), dy.abs()), (dx + dy).abs()) == radius
+spec fn is_on_flat_ring(image: Point, radius: Int, at: Point) -> Bool {
+  (dx, dy) = (at.x - image.x, at.y - image.y)
+  max(max(dx.abs(), dy.abs()), (dx + dy).abs()) == radius
 }
 
-// Lists the points of a strip that are `radius` steps from a point on the flat lattice.
-fn flat_ring(globe: Globe, center: Point, radius: StepCount) -> List<Point> {
-  claim every at: Point {
-    if is_on_flat_ring(globe, center, radius, at) { result.has(at) }
+// Follows the flat ring around one image through the strip, and keeps the cells that no other image
+// is closer to. On the far side of the globe that's very few of them, so the rest are never stored.
+fn ring_around_image(
+  globe: Globe,
+  center: Cell,
+  radius: StepCount,
+  strip: Strip,
+  image: Point,
+) -> List<Cell> {
+  require globe.has(center)
+  claim every cell in result { is_on_ring(globe, center, radius, cell) }
+  claim every cell: Cell {
+    if cell.strip == strip
+        and is_on_flat_ring(image, radius, cell.at)
+        and is_on_ring(globe, center, radius, cell) {
+      result.has(cell)
+    }
   }
 
-  var points = List<Point>()
-  for x in max(0, center.x - radius)..min(2 * globe.size, center.x + radius) + 1 {
-    invariant every at: Point {
-      if at.x < x and is_on_flat_ring(globe, center, radius, at) { points.has(at) }
+  var cells = List<Cell>()
+  for x in max(0, image.x - radius)..min(2 * globe.size, image.x + radius) + 1 {
+    invariant every cell in cells { is_on_ring(globe, center, radius, cell) }
+    invariant every cell: Cell {
+      if cell.strip == strip
+          and cell.at.x < x
+          and is_on_flat_ring(image, radius, cell.at)
+          and is_on_ring(globe, center, radius, cell) {
+        cells.has(cell)
+      }
     }
 
-    dx = x - center.x
-    first = center.y - radius - min(dx, 0)
-    last = center.y + radius - max(dx, 0)
+    dx = x - image.x
+    first = image.y - radius - min(dx, 0)
+    last = image.y + radius - max(dx, 0)
+
+    // Two of the ring's six sides lie along a line of one x. It crosses the other lines twice.
     if dx.abs() == radius {
-      // Two of the ring's six sides lie along these lines. It crosses each of the others twice.
       for y in max(first, 0)..min(last, globe.size) + 1 {
-        invariant every at: Point {
-          if (at.x, at.y) < (x, y) and is_on_flat_ring(globe, center, radius, at) { points.has(at) }
+        invariant every cell in cells { is_on_ring(globe, center, radius, cell) }
+        invariant every cell: Cell {
+          if cell.strip == strip
+              and (cell.at.x, cell.at.y) < (x, y)
+              and is_on_flat_ring(image, radius, cell.at)
+              and is_on_ring(globe, center, radius, cell) {
+            cells.has(cell)
+          }
         }
 
-        points.push(Point { x, y })
+        cell = Cell { strip, at: Point { x, y } }
+        if is_on_ring(globe, center, radius, cell) { cells.push(cell) }
       }
     } else {
-      if 0 <= first <= globe.size { points.push(Point { x, y: first }) }
-      if 0 <= last <= globe.size { points.push(Point { x, y: last }) }
+      for y in [first, last] {
+        cell = Cell { strip, at: Point { x, y } }
+        if is_on_ring(globe, center, radius, cell) { cells.push(cell) }
+      }
     }
   }
 
-  points
+  cells
 }

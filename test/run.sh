@@ -26,3 +26,6 @@ expect "$("$PROGRAM" $largest starts $pentagons | tail -n 1)" "even: no spread i
 # A map has a line for each row of cells and each gap between rows, and then its legend.
 expect "$("$PROGRAM" 300 map | wc -l)" $((6 * 300 + 1 + 3))
 expect "$("$PROGRAM" 300 cells | awk 'NF == 6' | wc -l)" 12
+
+# The last ring is the opposite pole alone.
+expect "$("$PROGRAM" 100000 ring 0 300000)" 100000000001
