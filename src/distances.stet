@@ -71,7 +71,6 @@ pub fn distance(globe: Globe, from: Cell, to: Cell) -> Int {
   lengths = images(globe, from, to.strip).map(image => flat_distance(image, to.at))
   least = lengths.min() else panic("a cell appears somewhere")
   proof within_means_near_an_image(globe, from, to, least)
-  proof within_means_near_an_image(globe, from, to, least - 1)
   least
 }
 
@@ -99,8 +98,6 @@ pub proof fn distance_is_mutual(globe: Globe, a: Cell, b: Cell) {
 
   within_is_mutual(globe, a, b, distance(globe, a, b))
   within_is_mutual(globe, a, b, distance(globe, b, a))
-  within_means_no_further(globe, a, b, distance(globe, b, a))
-  within_means_no_further(globe, b, a, distance(globe, a, b))
 }
 
 pub proof fn only_the_start_is_no_steps_away(globe: Globe, from: Cell, to: Cell) {
@@ -109,8 +106,6 @@ pub proof fn only_the_start_is_no_steps_away(globe: Globe, from: Cell, to: Cell)
   claim (distance(globe, from, to) == 0) == (from == to)
 
   only_the_start_is_within_zero(globe, from, to, distance(globe, from, to))
-  only_the_start_is_within_zero(globe, from, to, 0)
-  within_means_no_further(globe, from, to, 0)
 }
 
 // `route` is any list of cells in which each is a neighbor of the one before.
@@ -125,9 +120,8 @@ pub proof fn no_route_is_shorter(globe: Globe, route: [Cell], headings: [Heading
   claim distance(globe, route[0], route[headings.size]) <= headings.size
 
   last = headings.size - 1
-  if last < 0 {
-    only_the_start_is_no_steps_away(globe, route[0], route[0])
-  } else {
+  if last >= 0 {
+    // Leave off the last step, which adds at most one.
     no_route_is_shorter(globe, route[..last + 1], headings[..last])
     step_adds_at_most_one(globe, route[0], Pose { cell: route[last], heading: headings[last] })
   }

@@ -16,13 +16,7 @@ pub fn ring(globe: Globe, center: Cell, radius: StepCount) -> List<Cell> {
   if radius > 3 * globe.size { return [] }
 
   var cells = List<Cell>()
-  for strip in 0..5 {
-    invariant every cell: Cell {
-      if cell.strip < strip and is_on_ring(globe, center, radius, cell) { cells.has(cell) }
-    }
-
-    cells.append(ring_in_strip(globe, center, radius, strip))
-  }
+  for strip in 0..5 { cells.append(ring_in_strip(globe, center, radius, strip)) }
 
   cells.sort_by_int(cell => globe.address(cell))
   cells.dedup()
@@ -95,7 +89,6 @@ fn ring_around_image(
     // Two of the ring's six sides lie along a line of one x. It crosses the other lines twice.
     if dx.abs() == radius {
       for y in max(first, 0)..min(last, globe.size) + 1 {
-        invariant every cell in cells { is_on_ring(globe, center, radius, cell) }
         invariant every cell: Cell {
           if cell.strip == strip
               and (cell.at.x, cell.at.y) < (x, y)

@@ -74,13 +74,6 @@ pub proof fn nobody_is_crowded_alone(
     }
   }
 
-  spacing = judge(globe, starts, tolerance)
-  prove spacing.rivals[crowded] == steps_to_rivals(globe, starts, crowded)
-  prove spacing.rivals[other] == steps_to_rivals(globe, starts, other)
-  prove if spacing.is_even {
-    spacing.rivals[other][0] - spacing.rivals[crowded][0] <= tolerance
-  }
-
   nearest_rival_is_first(globe, starts, crowded)
   nearest_rival_is_first(globe, starts, other)
 }
@@ -102,15 +95,4 @@ proof fn nearest_rival_is_first(globe: Globe, starts: [Cell], player: Size) {
   unsorted = others.map(rival => distance(globe, starts[player], rival))
   sorted = steps_to_rivals(globe, starts, player)
   prove every steps in unsorted { sorted.has(steps) and sorted[0] <= steps }
-  prove every i in 0..starts.size {
-    if i != player {
-      unsorted[if i < player { i } else { i - 1 }] == distance(globe, starts[player], starts[i])
-    }
-  }
-
-  prove unsorted.has(sorted[0])
-  if unsorted.find(sorted[0]) is some(at) {
-    i = if at < player { at } else { at + 1 }
-    prove sorted[0] == distance(globe, starts[player], starts[i])
-  }
 }

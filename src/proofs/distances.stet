@@ -88,9 +88,7 @@ proof fn within_means_near_an_image(globe: Globe, from: Cell, to: Cell, d: Int) 
 
 proof fn within_means_no_further(globe: Globe, from: Cell, to: Cell, d: Int) {
   require globe.has(from), globe.has(to)
-  claim cells_within(globe, from, to, d) == (distance(globe, from, to) <= d) by {
-    cases strips_east(from.strip, to.strip)
-  }
+  claim cells_within(globe, from, to, d) == (distance(globe, from, to) <= d)
 }
 
 proof fn within_is_mutual(globe: Globe, a: Cell, b: Cell, d: Int) {
@@ -177,7 +175,6 @@ proof fn closer_is_one_less(globe: Globe, goal: Cell, cell: Cell, heading: Headi
   steps.turning_around_leads_back(globe, pose)
   step_adds_at_most_one(globe, goal, steps.step(globe, pose).turned_around())
   distance_is_mutual(globe, goal, cell)
-  distance_is_mutual(globe, goal, next)
 }
 
 proof fn some_step_is_closer(globe: Globe, cell: Cell, goal: Cell) {
