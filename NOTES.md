@@ -3,7 +3,9 @@
 ## Open questions about the spec
 - **What makes starts "evenly spaced"?** SPEC.md only says to use true step counts. Here they're even
   if all players are as far from their nearest rival, as far from their second nearest, and so on.
-  Comparing the nearest alone would pass a player who is squeezed between two others.
+  Comparing the nearest alone would pass a player who is squeezed between two others. The
+  verdict is about fairness only: players who are all equally close together are even, and the table
+  shows how close.
 - **Where is straight ahead at a pentagon?** It faces a corner, between two neighbors. Here a walk
   stops there, unless it's told to veer left or right.
 - **May the lattice be twisted against the faces?** Here it can't: its lines run along their edges,
@@ -18,3 +20,14 @@
 6. Starts are never called even while one player's rivals are closer than another's, by more than I
    allowed.
 7. The map shows every cell, and two edges with the same label really join.
+
+## Other rules
+- A size is at most 960,383,883, the last whose addresses fit in 63 bits.
+- Addresses go through the map's five strips from west to east. Within a strip they go down each
+  line to the southwest, and then on to the next line to the southeast.
+- The north pole and the northern pentagons lack `nw`. The southern ones and the south pole lack `sw`.
+- A walk that starts on a heading that its pentagon lacks is refused. One whose last step lands on a
+  pentagon succeeds, and without `--veer` its last line has no heading.
+- Of equally short ways to go, a path takes the first clockwise from `ne`.
+- A ring beyond the far side of the globe is empty, which isn't an error.
+- Two players on the same cell are refused.

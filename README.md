@@ -1,3 +1,99 @@
 # hexglobe
 
-Builds a round game world from hexagons and twelve pentagons.
+Builds a round game world from hexagons and twelve pentagons, and answers questions about it.
+
+A globe's size is the number of steps along each edge of its twenty triangular faces. Size n has
+10n² + 2 cells, whose addresses run from 0 at the north pole to 10n² + 1 at the south pole.
+
+Build it with `stet build -o tmp/hexglobe`, and put that on your PATH.
+
+    $ hexglobe 2 map
+             0*         (0)         (0)         (0)         (0)
+            A B         B C         C D         D E         E A
+          1    (9)    9    (17)   17   (25)   25   (33)   33   (1)
+         A       B   B       C   C       D   D       E   E       A
+       2*----3----10*----11---18*----19---26*----27---34*----35---(2)
+        K         / \         / \         / \         / \         / K
+          4     5     12    13    20    21    28    29    36    37   (4)
+           K   /       \   /       \   /       \   /       \   /       K
+             6*----7----14*----15---22*----23---30*----31---38*----39---(6)
+              F         G G         H H         I I         J J         F
+                8    (16)   16   (24)   24   (32)   32   (40)   40   (8)
+                 F   G       G   H       H   I       I   J       J   F
+                  41*         (41)        (41)        (41)        (41)
+
+    Edges with the same letter join. North is up. A star marks a pentagon.
+    Brackets mark a repeat of a cell. Read its headings from where it has none.
+
+## Commands
+
+Each is written `hexglobe SIZE COMMAND`.
+
+| Command | It prints |
+|-|-|
+| `info` | the number of cells, and the addresses of the pentagons and poles |
+| `neighbors CELL` | each neighbor's heading and address, clockwise |
+| `cells` | every cell with its neighbors, for a game to load |
+| `locate CELL` | the faces that a cell lies on, and where |
+| `address FACE APEX WEST EAST` | the cell at a spot on a face |
+| `distance FROM TO` | the fewest steps between two cells |
+| `path FROM TO` | each cell of a shortest path, and the heading to leave it by |
+| `ring CELL STEPS` | the cells that are exactly that many steps away, in order of address |
+| `walk CELL HEADING STEPS` | each cell of a straight walk, and the heading to leave it by |
+| `starts CELL CELL...` | how evenly those starting cells are spaced |
+| `map` | the globe unfolded. For a wide one, pipe it to `less -S` |
+
+The exit code is 1 for uneven starts or a walk that was cut short, and 2 for a bad command line.
+
+**Headings** are `ne`, `e`, `se`, `sw`, `w` and `nw`, as the map shows them. Crossing a cut from A
+to J changes a heading's name, though the walker doesn't turn. A pentagon lacks one heading, and has
+no straight ahead, so a walk stops there unless you add `--veer left` or `--veer right`.
+
+    $ hexglobe 2 walk 1 e 3
+    1 e
+    9 se
+    11 se
+    13 se
+
+**Starts** are even if all players are as far from their nearest rival, as far from their second
+nearest, and so on. A spread is how much they differ, and `--tolerance STEPS` allows some.
+
+    $ hexglobe 2 starts 0 6 22 --tolerance 1
+    steps to rivals, nearest first:
+    cell 0   4  4
+    cell 6   4  4
+    cell 22  4  4
+    spread   0  0
+    even: no spread is above 1 step
+
+**Faces** 1 to 5 surround the north pole, 6 to 10 lie below those, 11 to 15 point up between them,
+and 16 to 20 surround the south pole, each from west to east. A spot is three weights that add up to
+the size: one for the face's apex, and one for each end of its level edge.
+
+    $ hexglobe 2 locate 9
+    face 1: apex 1, west 0, east 1
+    face 2: apex 1, west 1, east 0
+
+A distance needs no search, so it's instant at any size. A ring takes time in proportion to its
+radius, and is held in memory: 18 million cells take 3 seconds and 0.8 GB.
+
+## What's proved, and what's tested
+
+These are proved, for every size:
+- Every cell has one address, and every address in range is one cell.
+- Exactly twelve cells have five different neighbors, and all the others have six.
+- Being neighbors is mutual: after any step, turning around leads back.
+- Left and right never swap at a seam: keeping to one side circles a corner in three steps.
+- A distance is the true fewest steps. No route is shorter, and each step of a path is one closer.
+- A ring has all the cells at that distance, and no others.
+- Starts are called even exactly when the rule above holds, by those distances. Then no player's
+  nearest rival is closer than another's by more than the tolerance.
+
+These are only tested:
+- That the cells fit together as the twenty faces do, and that a spot on a seam gets the same
+  address from each face. Globes up to size 7 are compared with a separate, plain model.
+- That a ring is in order and has no repeats, and which way a walk veers at a pentagon.
+- The map. Tests read it back, and check its cells, headings and labels against the globe.
+- Reading the command line, and printing the answers.
+
+Arithmetic that isn't proved to fit is checked as it runs, so it never wraps.

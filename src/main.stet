@@ -35,7 +35,7 @@ type Command =
 type Players = List<Int> where it.size >= 2, "must list two cells or more"
 
 data Walk {
-  veer: Side?,  // pass pentagons on this side, instead of stopping
+  veer: Side?,  // bear this way at each pentagon, instead of stopping
 }
 
 data Starts {
