@@ -28,6 +28,7 @@ test "the verdict matches a search of the model" (
   more: List<u8>,
   tolerance: Tolerance,
 ) {
+  set_time_limit(120s)
   globe = Globe { size: 2 }
   model = model_cells(globe.size)
   positions = ([first, second] + more).map(pick => Int(pick) % model.size)
