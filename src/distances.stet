@@ -84,9 +84,17 @@ pub fn heading_toward(globe: Globe, from: Cell, to: Cell) -> Heading? {
       and distance(globe, neighbor(globe, from, heading), to) == distance(globe, from, to) - 1
   }
 
+  claim every other: Heading {
+    if can_step(globe, Pose { cell: from, heading: other })
+        and distance(globe, neighbor(globe, from, other), to) < distance(globe, from, to) {
+      result is some(heading) and Int(heading) <= Int(other)
+    }
+  }
+
   if from == to { return none }
 
   proof some_step_is_closer(globe, from, to)
+  proof no_step_gains_more_than_one(globe, from, to)
   left = distance(globe, from, to)
   exits(globe, from)
     .first_where(heading => distance(globe, neighbor(globe, from, heading), to) == left - 1)

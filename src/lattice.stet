@@ -40,6 +40,32 @@ pub fn Heading.left(self) -> Heading {
 
 pub fn Heading.opposite(self) -> Heading { @right().right().right() }
 
+// How far a step goes across the map, in half cells, and down it, in rows.
+spec fn Heading.eastward(self) -> Int { @dx - @dy }
+
+spec fn Heading.southward(self) -> Int { @dx + @dy }
+
+pub proof fn headings_point_as_they_are_named(heading: Heading) {
+  claim (heading.eastward(), heading.southward()) == match heading {
+    :ne => (1, -1)
+    :e => (2, 0)
+    :se => (1, 1)
+    :sw => (-1, 1)
+    :w => (-2, 0)
+    :nw => (-1, -1)
+  }
+}
+
+// Other claims say "clockwise from the northeast" by a heading's position, which is `Int(heading)`.
+pub proof fn headings_go_clockwise(heading: Heading) {
+  claim Int(Heading.ne) == 0 and Int(heading.right()) == (Int(heading) + 1) % 6
+  claim heading.right().left() == heading
+
+  // With south down the page, this cross product is positive for a clockwise turn.
+  claim heading.eastward() * heading.right().southward()
+    > heading.southward() * heading.right().eastward()
+}
+
 pub fn Point.moved(self, heading: Heading, steps: Int = 1) -> Point {
   Point { x: @x + heading.dx * steps, y: @y + heading.dy * steps }
 }

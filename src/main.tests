@@ -114,6 +114,7 @@ test "distances and paths cross seams" with scenarios {
     expect run_command("3 distance 6 82") == printed("1")
     expect run_command("3 distance 5 5") == printed("0")
     expect run_command("3 path 2 23") == printed("2 e\n4 e\n20 se\n23")
+    expect run_command("1 path 0 11") == printed("0 ne\n7 se\n8 se\n11")
     expect run_command("3 path 5 5") == printed("5")
     expect run_command("3 path 5 92") == refused("there's no cell 92: addresses run from 0 to 91")
   })

@@ -90,6 +90,10 @@ pub fn exits(globe: Globe, cell: Cell) -> List<Heading> {
     result.has(heading) == can_step(globe, Pose { cell, heading })
   }
 
+  claim every i in 0..result.size {
+    every j in 0..i { Int(result[j]) < Int(result[i]) }
+  }
+
   Heading.all.filter(heading => can_step(globe, Pose { cell, heading }))
 }
 

@@ -118,6 +118,21 @@ proof fn step_adds_at_most_one(globe: Globe, from: Cell, pose: Pose) {
   within_means_no_further(globe, from, neighbor(globe, pose.cell, pose.heading), d + 1)
 }
 
+proof fn no_step_gains_more_than_one(globe: Globe, cell: Cell, goal: Cell) {
+  require globe.has(cell), globe.has(goal)
+  claim every heading: Heading {
+    if can_step(globe, Pose { cell, heading }) {
+      distance(globe, neighbor(globe, cell, heading), goal) >= distance(globe, cell, goal) - 1
+    }
+  } by {
+    pose = Pose { cell, heading }
+    steps.turning_around_leads_back(globe, pose)
+    step_adds_at_most_one(globe, goal, steps.step(globe, pose).turned_around())
+    distance_is_mutual(globe, goal, cell)
+    distance_is_mutual(globe, goal, neighbor(globe, cell, heading))
+  }
+}
+
 // Whether a step from `cell`, which is d steps from `goal`, ends closer to it.
 spec fn is_closer(globe: Globe, goal: Cell, cell: Cell, heading: Heading, d: Int) -> Bool {
   can_step(globe, Pose { cell, heading })
