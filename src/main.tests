@@ -104,6 +104,8 @@ test "a walk stops at a pentagon, unless it may veer" with scenarios {
 
     expect run_command("3 walk 1 ne 2 --veer left") == printed("1 ne\n0 ne\n55 sw")
     expect run_command("3 walk 1 ne 2 --veer right") == printed("1 ne\n0 e\n37 sw")
+    expect run_command("3 walk 2 sw 2 --veer left") == printed("2 sw\n3 se\n6 se")
+    expect run_command("3 walk 2 sw 2 --veer right") == printed("2 sw\n3 sw\n82 sw")
     expect run_command("3 walk 0 nw 1") == refused("cell 0 is a pentagon, with no nw side")
   })
 }

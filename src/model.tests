@@ -80,6 +80,24 @@ pub fn model_distances(cells: [ModelCell], from: Int) -> Map<Int, Int> {
   distances
 }
 
+// Returns the cell on the left of a step, which touches both of its ends. It goes by the faces
+// alone: an apex, a west end and an east end run counterclockwise on a face that points up.
+pub fn model_cell_on_left(cells: [ModelCell], from: Int, to: Int) -> Int {
+  for beside in cells[from].neighbors {
+    if not cells[to].neighbors.has(beside) { continue }
+    for (face, _, west, east) in cells[from].spots {
+      (_, _, to_west, to_east) = cells[to].spots.first_where(spot => spot.0 == face) else continue
+      (_, _, by_west, by_east) =
+        cells[beside].spots.first_where(spot => spot.0 == face) else continue
+      area = (to_west - west) * (by_east - east) - (to_east - east) * (by_west - west)
+      points_up = face is 1..=5 | 11..=15
+      if (area > 0) == points_up { return beside }
+    }
+  }
+
+  panic("a step has a cell on each side")
+}
+
 // The real cell that a model's cell stands for.
 pub fn real_cell(globe: Globe, cell: ModelCell) -> Cell {
   (face, apex, west, east) = cell.spots[0]

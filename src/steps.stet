@@ -103,6 +103,12 @@ pub fn neighbor(globe: Globe, cell: Cell, heading: Heading) -> Cell {
   step(globe, Pose { cell, heading }).cell
 }
 
+pub spec fn are_neighbors(globe: Globe, cell: Cell, other: Cell) -> Bool {
+  any heading in Heading.all {
+    can_step(globe, Pose { cell, heading }) and neighbor(globe, cell, heading) == other
+  }
+}
+
 // So being neighbors is mutual.
 pub proof fn turning_around_leads_back(globe: Globe, from: Pose) {
   require can_step(globe, from)
