@@ -1,6 +1,6 @@
 // The cells that are a given number of steps from a center.
 import ./distances { distance, images }
-import ./globe { Cell, Globe, Strip }
+import ./globe { Cell, Globe, Strip, no_two_cells_share_an_address }
 import ./lattice { Point, StepCount }
 
 // Lists the cells that are exactly `radius` steps away, in order of address. It only looks along
@@ -12,6 +12,10 @@ pub fn ring(globe: Globe, center: Cell, radius: StepCount) -> List<Cell> {
     if globe.has(cell) and distance(globe, center, cell) == radius { result.has(cell) }
   }
 
+  claim every i in 0..result.size {
+    every j in 0..i { globe.address(result[j]) < globe.address(result[i]) }
+  }
+
   // No two cells are further apart than the poles.
   if radius > 3 * globe.size { return [] }
 
@@ -19,8 +23,27 @@ pub fn ring(globe: Globe, center: Cell, radius: StepCount) -> List<Cell> {
   for strip in 0..5 { cells.append(ring_in_strip(globe, center, radius, strip)) }
 
   cells.sort_by_int(cell => globe.address(cell))
+  proof dedup_leaves_rising_addresses(globe, cells)
   cells.dedup()
   cells
+}
+
+proof fn dedup_leaves_rising_addresses(globe: Globe, cells: [Cell]) {
+  require every cell in cells { globe.has(cell) }
+  require cells.sorted((a, b) => globe.address(a) < globe.address(b))
+  claim every cell in cells.deduped() { globe.has(cell) }
+  claim every i in 0..cells.deduped().size {
+    every j in 0..i {
+      globe.address(cells.deduped()[j]) < globe.address(cells.deduped()[i])
+    }
+  }
+
+  if cells.size > 0 {
+    dedup_leaves_rising_addresses(globe, cells[..cells.size - 1])
+    prove every cell in cells { globe.cell(globe.address(cell)) == cell } by {
+      no_two_cells_share_an_address(globe, cell)
+    }
+  }
 }
 
 fn is_on_ring(globe: Globe, center: Cell, radius: Int, cell: Cell) -> Bool {

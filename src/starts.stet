@@ -12,10 +12,24 @@ pub data Spacing {
   is_even: Bool,
 }
 
+// Whether `steps` is the most that any two players differ by at that rank.
+spec fn is_spread(rivals: [List<Int>], rank: Int, steps: Int) -> Bool {
+  (every a in rivals { 0 <= rank < a.size })
+    and (every a in rivals {
+      every b in rivals { a[rank] - b[rank] <= steps }
+    })
+    and any a in rivals {
+      any b in rivals { a[rank] - b[rank] == steps }
+    }
+}
+
 pub fn judge(globe: Globe, starts: [Cell], tolerance: StepCount) -> Spacing {
   require starts.size >= 2, every start in starts { globe.has(start) }
   claim result.rivals.size == starts.size
   claim every player, steps in result.rivals { steps == steps_to_rivals(globe, starts, player) }
+  claim result.spreads.size == starts.size - 1
+  claim every rank, steps in result.spreads { is_spread(result.rivals, rank, steps) }
+  claim result.is_even == every steps in result.spreads { steps <= tolerance }
   claim result.is_even == every rank in 0..starts.size - 1 {
     every a in result.rivals {
       every b in result.rivals { a[rank] - b[rank] <= tolerance }
@@ -76,6 +90,41 @@ pub proof fn nobody_is_crowded_alone(
 
   nearest_rival_is_first(globe, starts, crowded)
   nearest_rival_is_first(globe, starts, other)
+}
+
+// Nor is anybody squeezed further out: however many rivals one player has within some reach, every
+// other player has as many within that reach plus the tolerance.
+pub proof fn nobody_is_outnumbered_alone(
+  globe: Globe,
+  starts: [Cell],
+  tolerance: StepCount,
+  crowded: Size,
+  other: Size,
+  reach: Int,
+) {
+  require starts.size >= 2, every start in starts { globe.has(start) }
+  require crowded < starts.size, other < starts.size
+  claim if judge(globe, starts, tolerance).is_even {
+    rivals_within(globe, starts, crowded, reach)
+      <= rivals_within(globe, starts, other, reach + tolerance)
+  }
+
+  if judge(globe, starts, tolerance).is_even {
+    a = steps_to_rivals(globe, starts, crowded)
+    b = steps_to_rivals(globe, starts, other)
+    prove every rank in 0..a.size { b[rank] - a[rank] <= tolerance }
+    prove a.count(steps => steps <= reach) <= b.count(steps => steps <= reach + tolerance)
+    prove a.count(steps => steps <= reach) == rivals_within(globe, starts, crowded, reach)
+    prove b.count(steps => steps <= reach + tolerance)
+      == rivals_within(globe, starts, other, reach + tolerance)
+  }
+}
+
+spec fn rivals_within(globe: Globe, starts: [Cell], player: Size, reach: Int) -> Int {
+  require player < starts.size, every start in starts { globe.has(start) }
+
+  others = starts[..player] + starts[player + 1..]
+  others.count(rival => distance(globe, starts[player], rival) <= reach)
 }
 
 proof fn nearest_rival_is_first(globe: Globe, starts: [Cell], player: Size) {

@@ -41,6 +41,11 @@ test "the verdict matches a search of the model" (
 
   spacing = judge(globe, positions.map(i => real_cell(globe, model[i])), tolerance)
   expect spacing.rivals == expected
+  expect spacing.spreads == List.filled_by(positions.size - 1, rank => {
+    column = expected.map(steps => steps[rank]).sorted()
+    column[column.size - 1] - column[0]
+  })
+
   expect spacing.is_even == expected.all(a => expected.all(b => every i in 0..a.size {
     (a[i] - b[i]).abs() <= tolerance
   }))
