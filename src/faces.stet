@@ -69,3 +69,39 @@ pub fn spots(globe: Globe, cell: Cell) -> List<Spot> {
 
   found
 }
+
+// The solid, as README.md describes it, with no strips or seams. Its corners are numbered: 0 and 11
+// are the poles, 1 to 5 are the northern circle, and 6 to 10 are the southern one.
+spec data Corners { apex: Int, west: Int, east: Int }
+
+spec fn corners_of(face: Face) -> Corners {
+  here = (face - 1) % 5
+  next = if here == 4 { 0 } else { here + 1 }
+  match face {
+    1..=5 => Corners { apex: 0, west: 1 + here, east: 1 + next }
+    6..=10 => Corners { apex: 6 + here, west: 1 + here, east: 1 + next }
+    11..=15 => Corners { apex: 1 + next, west: 6 + here, east: 6 + next }
+    else => Corners { apex: 11, west: 6 + here, east: 6 + next }
+  }
+}
+
+spec fn Spot.weight_of(self, corner: Int) -> Int {
+  corners = corners_of(@face)
+  if corner == corners.apex { return @apex }
+  if corner == corners.west { return @west }
+  if corner == corners.east { return @east }
+  0
+}
+
+spec fn is_same_place(a: Spot, b: Spot) -> Bool {
+  every corner in 0..12 { a.weight_of(corner) == b.weight_of(corner) }
+}
+
+// A spot on a seam has one address, from whichever face it's named, and no other spot has that one.
+pub proof fn each_place_has_one_address(globe: Globe, a: Spot, b: Spot) {
+  require a.is_on(globe), b.is_on(globe)
+  claim is_same_place(a, b) == (a.cell(globe) == b.cell(globe)) by {
+    cases a.band()
+    cases b.band()
+  }
+}
