@@ -12,11 +12,13 @@ type Band = north_cap | upper_belt | lower_belt | south_cap
 // and an east end, and an apex above or below it. The weights add up to the globe's size.
 pub data Spot { face: Face, apex: Int, west: Int, east: Int }
 
-fn Spot.band(self) -> Band { Band.all[(@face - 1) / 5] }
+fn band_of(face: Face) -> Band { Band.all[(face - 1) / 5] }
 
 fn Spot.strip(self) -> Strip { (@face - 1) % 5 }
 
 pub fn Spot.is_on(self, globe: Globe) -> Bool {
+  claim result == (min(@apex, min(@west, @east)) >= 0 and @apex + @west + @east == globe.size)
+
   n = globe.size
   0 <= @apex <= n and 0 <= @west <= n and 0 <= @east <= n and @apex + @west + @east == n
 }
@@ -26,7 +28,7 @@ pub fn Spot.cell(self, globe: Globe) -> Cell {
   claim globe.has(result)
 
   n = globe.size
-  at = match @band() {
+  at = match band_of(@face) {
     :north_cap => Point { x: @east, y: @west }
     :upper_belt => Point { x: n - @west, y: n - @east }
     :lower_belt => Point { x: n + @east, y: @west }
@@ -37,37 +39,78 @@ pub fn Spot.cell(self, globe: Globe) -> Cell {
 }
 
 // Weighs a point against one face of its strip. A weight is negative if the point is outside it.
-fn spot_at(globe: Globe, band: Band, strip: Strip, at: Point) -> Spot {
+fn spot_at(globe: Globe, face: Face, at: Point) -> Spot {
   n = globe.size
-  (west, east) = match band {
+  (west, east) = match band_of(face) {
     :north_cap => (at.y, at.x)
     :upper_belt => (n - at.x, n - at.y)
     :lower_belt => (at.y, at.x - n)
     :south_cap => (2 * n - at.x, n - at.y)
   }
 
-  Spot { face: 5 * Int(band) + strip + 1, apex: n - west - east, west, east }
+  Spot { face, apex: n - west - east, west, east }
+}
+
+fn Spot.is_at(self, globe: Globe, cell: Cell) -> Bool { @is_on(globe) and @cell(globe) == cell }
+
+// Returns where a cell lies on one face, or none if it isn't on that face.
+fn spot_on(globe: Globe, cell: Cell, face: Face) -> Spot? {
+  require globe.has(cell)
+  claim if result is some(spot) { spot.face == face and spot.is_at(globe, cell) }
+  claim every spot: Spot {
+    if spot.face == face and spot.is_at(globe, cell) { result == spot }
+  }
+
+  // A pole is at the same point of every strip.
+  own = spot_at(globe, face, cell.at)
+  if own.is_at(globe, cell) { return own }
+
+  // A cell can also lie on the border of the strip to its west.
+  for seam in Seam.all {
+    spot = spot_at(globe, face, seam.point_to_west(globe, cell.at))
+    if spot.is_at(globe, cell) { return spot }
+  }
+
+  none
 }
 
 // Lists each face that a cell lies on: one, or two on a seam, or five at a pentagon.
 pub fn spots(globe: Globe, cell: Cell) -> List<Spot> {
   require globe.has(cell)
+  claim every spot: Spot {
+    result.has(spot) == (spot.is_on(globe) and spot.cell(globe) == cell)
+  }
 
-  // A cell can also lie on the border of the strip to its west, and a pole lies on every strip.
-  var points: List<Point> = [cell.at]
-  for seam in Seam.all { points.push_unique(seam.point_to_west(globe, cell.at)) }
+  claim is_in_order_of_face(result)
 
   var found = List<Spot>()
-  for band in Band.all {
-    for strip in 0..5 {
-      for at in points {
-        spot = spot_at(globe, band, strip, at)
-        if spot.is_on(globe) and spot.cell(globe) == cell { found.push(spot) }
-      }
+  for face in 1..21 {
+    invariant every spot: Spot {
+      found.has(spot) == (spot.face < face and spot.is_at(globe, cell))
     }
+
+    invariant every spot in found { spot.face < face }
+    invariant is_in_order_of_face(found)
+
+    if spot_on(globe, cell, face) is some(spot) { found.push(spot) }
   }
 
   found
+}
+
+spec fn is_in_order_of_face(listed: [Spot]) -> Bool {
+  every i in 0..listed.size {
+    every j in 0..i { listed[j].face < listed[i].face }
+  }
+}
+
+pub proof fn every_cell_is_on_a_face(globe: Globe, cell: Cell) {
+  require globe.has(cell)
+  claim spots(globe, cell).size > 0
+
+  prove any band in 0..4 {
+    spot_at(globe, 5 * band + cell.strip + 1, cell.at).is_at(globe, cell)
+  }
 }
 
 // The solid, as README.md describes it, with no strips or seams. Its corners are numbered: 0 and 11
@@ -101,7 +144,7 @@ spec fn is_same_place(a: Spot, b: Spot) -> Bool {
 pub proof fn each_place_has_one_address(globe: Globe, a: Spot, b: Spot) {
   require a.is_on(globe), b.is_on(globe)
   claim is_same_place(a, b) == (a.cell(globe) == b.cell(globe)) by {
-    cases a.band()
-    cases b.band()
+    cases band_of(a.face)
+    cases band_of(b.face)
   }
 }
