@@ -1,7 +1,10 @@
 // Where cells lie on the twenty triangular faces.
+part proofs/faces
+
 import ./globe { Cell, Globe, Strip }
-import ./lattice { Point }
+import ./lattice { Heading, Point }
 import ./seams { Seam }
+import ./steps { Pose, are_neighbors, can_step, neighbor, step }
 
 // The faces form four bands of five, from north to south, and each band runs from west to east.
 pub type Face = Int where 1 <= it <= 20
@@ -146,5 +149,46 @@ pub proof fn each_place_has_one_address(globe: Globe, a: Spot, b: Spot) {
   claim is_same_place(a, b) == (a.cell(globe) == b.cell(globe)) by {
     cases band_of(a.face)
     cases band_of(b.face)
+  }
+}
+
+// Two spots touch if they're on one face, and differ by moving one weight from a corner to another.
+spec fn touch(a: Spot, b: Spot) -> Bool {
+  a.face == b.face
+    and (a.apex - b.apex).abs() + (a.west - b.west).abs() + (a.east - b.east).abs() == 2
+}
+
+pub proof fn cells_that_touch_are_neighbors(globe: Globe, a: Spot, b: Spot) {
+  require a.is_on(globe), b.is_on(globe), touch(a, b)
+  claim are_neighbors(globe, a.cell(globe), b.cell(globe)) by {
+    cases band_of(a.face)
+    cases b.west - a.west
+    cases b.east - a.east
+  }
+}
+
+spec fn touch_on_a_face(globe: Globe, cell: Cell, other: Cell) -> Bool {
+  any a: Spot {
+    any b: Spot {
+      a.is_on(globe)
+        and b.is_on(globe)
+        and touch(a, b)
+        and a.cell(globe) == cell
+        and b.cell(globe) == other
+    }
+  }
+}
+
+pub proof fn neighbors_touch_on_a_face(globe: Globe, from: Pose) {
+  require can_step(globe, from)
+  claim touch_on_a_face(globe, from.cell, neighbor(globe, from.cell, from.heading))
+
+  steps.turning_around_leads_back(globe, from)
+  back = step(globe, from).turned_around()
+  if stays_in_strip(globe, from) {
+    step_in_strip_is_on_a_face(globe, from)
+  } else {
+    prove stays_in_strip(globe, back)
+    step_in_strip_is_on_a_face(globe, back)
   }
 }
