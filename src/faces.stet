@@ -4,7 +4,7 @@ part proofs/faces
 import ./globe { Cell, Globe, Strip }
 import ./lattice { Heading, Point }
 import ./seams { Seam }
-import ./steps { Pose, are_neighbors, can_step, neighbor, step }
+import ./steps { Pose, are_neighbors, can_step, missing_heading, neighbor, step }
 
 // The faces form four bands of five, from north to south, and each band runs from west to east.
 pub type Face = Int where 1 <= it <= 20
@@ -191,4 +191,14 @@ pub proof fn neighbors_touch_on_a_face(globe: Globe, from: Pose) {
     prove stays_in_strip(globe, back)
     step_in_strip_is_on_a_face(globe, back)
   }
+}
+
+// The pentagons are the solid's corners. The six northern ones lack `nw`, and the others lack `sw`.
+pub proof fn pentagons_are_the_corners(globe: Globe, spot: Spot) {
+  require spot.is_on(globe)
+  claim (missing_heading(globe, spot.cell(globe)) == :nw)
+    == any corner in 0..6 { spot.weight_of(corner) == globe.size }
+  claim (missing_heading(globe, spot.cell(globe)) == :sw)
+    == any corner in 6..12 { spot.weight_of(corner) == globe.size }
+  claim missing_heading(globe, spot.cell(globe)) is none | some(:nw) | some(:sw)
 }

@@ -69,3 +69,13 @@ pub proof fn no_two_cells_share_an_address(globe: Globe, cell: Cell) {
   require globe.has(cell)
   claim globe.cell(globe.address(cell)) == cell
 }
+
+// A game may have saved these addresses, so their order mustn't change.
+pub proof fn addresses_follow_the_strips(globe: Globe, a: Cell, b: Cell) {
+  require globe.has(a), globe.has(b)
+  claim globe.address(globe.north_pole()) == 0
+  claim globe.address(globe.south_pole()) == 10 * globe.size * globe.size + 1
+  claim if a != globe.south_pole() and b != globe.south_pole() {
+    (globe.address(a) < globe.address(b)) == ((a.strip, a.at.x, a.at.y) < (b.strip, b.at.x, b.at.y))
+  }
+}
