@@ -66,6 +66,7 @@ pub fn images(globe: Globe, cell: Cell, strip: Strip) -> List<Point> {
 pub fn distance(globe: Globe, from: Cell, to: Cell) -> Int {
   require globe.has(from), globe.has(to)
   claim is_distance(globe, from, to, result)
+  claim 0 <= result <= 3 * globe.size
   claim never panics
 
   lengths = images(globe, from, to.strip).map(image => flat_distance(image, to.at))
@@ -78,6 +79,7 @@ pub fn distance(globe: Globe, from: Cell, to: Cell) -> Int {
 // equally good headings, it takes the first clockwise from the northeast.
 pub fn heading_toward(globe: Globe, from: Cell, to: Cell) -> Heading? {
   require globe.has(from), globe.has(to)
+  claim never panics
   claim (result is none) == (from == to)
   claim if result is some(heading) {
     can_step(globe, Pose { cell: from, heading })

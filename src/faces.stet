@@ -20,6 +20,7 @@ fn band_of(face: Face) -> Band { Band.all[(face - 1) / 5] }
 fn Spot.strip(self) -> Strip { (@face - 1) % 5 }
 
 pub fn Spot.is_on(self, globe: Globe) -> Bool {
+  claim never panics
   claim result == (min(@apex, min(@west, @east)) >= 0 and @apex + @west + @east == globe.size)
 
   n = globe.size
@@ -28,6 +29,7 @@ pub fn Spot.is_on(self, globe: Globe) -> Bool {
 
 pub fn Spot.cell(self, globe: Globe) -> Cell {
   require @is_on(globe)
+  claim never panics
   claim globe.has(result)
 
   n = globe.size
@@ -80,6 +82,7 @@ fn spot_on(globe: Globe, cell: Cell, face: Face) -> Spot? {
 // Lists each face that a cell lies on: one, or two on a seam, or five at a pentagon.
 pub fn spots(globe: Globe, cell: Cell) -> List<Spot> {
   require globe.has(cell)
+  claim never panics
   claim every spot: Spot {
     result.has(spot) == (spot.is_on(globe) and spot.cell(globe) == cell)
   }

@@ -44,6 +44,7 @@ pub fn Globe.cell_count(self) -> Int { 10 * @size * @size + 2 }
 // The north pole is 0, then come the strips in turn, and the south pole is last.
 pub fn Globe.address(self, cell: Cell) -> Int {
   require @has(cell)
+  claim never panics
   claim 0 <= result < @cell_count()
 
   if cell == @north_pole() { return 0 }
@@ -53,6 +54,7 @@ pub fn Globe.address(self, cell: Cell) -> Int {
 
 // Returns none if no cell has this address.
 pub fn Globe.cell(self, address: Int) -> Cell? {
+  claim never panics
   claim (result is not none) == (0 <= address < @cell_count())
   claim if result is some(cell) { @has(cell) and @address(cell) == address }
 

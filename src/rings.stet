@@ -7,6 +7,7 @@ import ./lattice { Point, StepCount }
 // the flat rings around the center's images, so it takes time for the radius and not for the area.
 pub fn ring(globe: Globe, center: Cell, radius: StepCount) -> List<Cell> {
   require globe.has(center)
+  claim never panics
   claim every cell in result { globe.has(cell) and distance(globe, center, cell) == radius }
   claim every cell: Cell {
     if globe.has(cell) and distance(globe, center, cell) == radius { result.has(cell) }
@@ -47,6 +48,9 @@ proof fn dedup_leaves_rising_addresses(globe: Globe, cells: [Cell]) {
 }
 
 fn is_on_ring(globe: Globe, center: Cell, radius: Int, cell: Cell) -> Bool {
+  require globe.has(center)
+  claim never panics
+
   globe.has(cell) and distance(globe, center, cell) == radius
 }
 

@@ -25,6 +25,7 @@ spec fn is_spread(rivals: [List<Int>], rank: Int, steps: Int) -> Bool {
 
 pub fn judge(globe: Globe, starts: [Cell], tolerance: StepCount) -> Spacing {
   require starts.size >= 2, every start in starts { globe.has(start) }
+  claim never panics
   claim result.rivals.size == starts.size
   claim every player, steps in result.rivals { steps == steps_to_rivals(globe, starts, player) }
   claim result.spreads.size == starts.size - 1
@@ -45,6 +46,7 @@ pub fn judge(globe: Globe, starts: [Cell], tolerance: StepCount) -> Spacing {
 fn steps_to_rivals(globe: Globe, starts: [Cell], player: Size) -> List<Int> {
   require player < starts.size, every start in starts { globe.has(start) }
   claim result.size == starts.size - 1 and result.is_sorted()
+  claim every steps in result { steps >= 0 }
   claim is_permutation(
     result,
     (starts[..player] + starts[player + 1..]).map(rival => distance(globe, starts[player], rival)),
@@ -56,6 +58,8 @@ fn steps_to_rivals(globe: Globe, starts: [Cell], player: Size) -> List<Int> {
 
 fn spread(rivals: [List<Int>], rank: Size) -> Int {
   require rivals.size > 0, every steps in rivals { rank < steps.size }
+  proved require every steps in rivals { steps[rank] >= 0 }
+  claim never panics
   claim every a in rivals {
     every b in rivals { a[rank] - b[rank] <= result }
   }

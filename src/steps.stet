@@ -52,6 +52,7 @@ fn strip_from_pole(heading: Heading, heading_into: fn(Strip) -> Heading) -> Stri
 // Takes one step forward, and carries the heading across any seam on the way.
 pub fn step(globe: Globe, from: Pose) -> Pose {
   require can_step(globe, from)
+  claim never panics
   claim globe.has(result.cell) and result.cell != from.cell
 
   n = globe.size
@@ -85,6 +86,7 @@ pub fn step(globe: Globe, from: Pose) -> Pose {
 // Lists the headings that lead out of a cell, clockwise from the northeast.
 pub fn exits(globe: Globe, cell: Cell) -> List<Heading> {
   require globe.has(cell)
+  claim never panics
   claim result.size == if is_pentagon(globe, cell) { 5 } else { 6 }
   claim every heading: Heading {
     result.has(heading) == can_step(globe, Pose { cell, heading })
@@ -123,6 +125,7 @@ pub proof fn each_exit_leads_to_another_cell(globe: Globe, cell: Cell, a: Headin
 
 // Lists the corners of the twenty faces.
 pub fn pentagons(globe: Globe) -> List<Cell> {
+  claim never panics
   claim result.size == 12
   claim every i in 0..12 {
     every j in 0..i { result[i] != result[j] }

@@ -48,6 +48,7 @@ pub fn turn(globe: Globe, pose: Pose, side: Side) -> Pose {
 // ahead, so there it's none unless a side has been chosen.
 pub fn onward(globe: Globe, arrival: Pose, veer: Side?) -> Pose? {
   require can_step(globe, arrival.turned_around())
+  claim never panics
   claim (result is none) == (is_pentagon(globe, arrival.cell) and veer is none)
   claim if result is some(pose) { can_step(globe, pose) and pose.cell == arrival.cell }
   claim if not is_pentagon(globe, arrival.cell) { result == arrival }
