@@ -35,7 +35,7 @@ fn draw_cells<E>(globe: Globe, row: Int, add: fn([u8]) fails E) {
     if is_drawn_by_next_strip(globe, strip, at) { return }
     name = cell_name(globe, strip, at)
     gap = if is_fold and pen.column > 0 { "-" } else { " " }
-    add(pen.write(name, column_of(globe, strip, at) - (name.size - 1) / 2, gap))
+    pen.write(name, column_of(globe, strip, at) - (name.size - 1) / 2, gap, add)
   })
 
   add("\n")
@@ -46,8 +46,8 @@ fn draw_edges_below<E>(globe: Globe, row: Int, add: fn([u8]) fails E) {
   var pen = Pen {}
   for_each_point(globe, row, (strip, at) => {
     column = column_of(globe, strip, at)
-    if southwest_edge(globe, strip, at) is some(mark) { add(pen.write(mark, column - slant, " ")) }
-    if southeast_edge(globe, strip, at) is some(mark) { add(pen.write(mark, column + slant, " ")) }
+    if southwest_edge(globe, strip, at) is some(mark) { pen.write(mark, column - slant, " ", add) }
+    if southeast_edge(globe, strip, at) is some(mark) { pen.write(mark, column + slant, " ", add) }
   })
 
   add("\n")
@@ -106,9 +106,16 @@ fn column_of(globe: Globe, strip: Strip, at: Point) -> Int {
 // How far along a line the drawing has got.
 type Pen { column: Int = 0 }
 
-// Returns the piece of the line that fills the gap up to `column`, and puts the text there.
-fn Pen.write(edit self, text: Str, column: Int, gap: Str) -> Text {
-  piece = gap.repeat(column - @column) + text
+// On the largest globe a gap is billions of columns wide, so it's filled this many at a time.
+const max_gap_piece = 4096
+
+// Fills the gap up to `column`, and puts the text there.
+fn Pen.write<E>(edit self, text: Str, column: Int, gap: Str, add: fn([u8]) fails E) {
+  while column - @column > max_gap_piece {
+    add(gap.repeat(max_gap_piece))
+    @column += max_gap_piece
+  }
+
+  add(gap.repeat(column - @column) + text)
   @column = column + text.size
-  piece
 }

@@ -92,3 +92,22 @@ test "each of the eleven labels is on two edges, which have the same cells" {
   expect counts.size == 11 * globe.size
   expect counts.all((_, count) => count == 2)
 }
+
+type SeenEnough {}
+
+test "a huge map comes in small pieces, even where it's blank" {
+  var bytes_seen = 0
+  draw(Globe { size: 1_000_000 }, piece => {
+    expect piece.size <= 65_536
+    bytes_seen += piece.size
+    if bytes_seen > 30_000_000 { fail SeenEnough {} }
+  }) catch SeenEnough(_) {}
+}
+
+test "a gap keeps its width, however many pieces it takes" {
+  width = each(0, max_gap_piece - 1, max_gap_piece, max_gap_piece + 1, 3 * max_gap_piece)
+  var pen = Pen {}, line = List<u8>()
+  pen.write("a", width, " ", piece => line.extend(piece))
+  pen.write("b", 2 * width + 1, "-", piece => line.extend(piece))
+  expect line.utf8() == "{" ".repeat(width)}a{"-".repeat(width)}b"
+}

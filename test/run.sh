@@ -29,3 +29,6 @@ expect "$("$PROGRAM" 300 cells | awk 'NF == 6' | wc -l)" 12
 
 # The last ring is the opposite pole alone.
 expect "$("$PROGRAM" 100000 ring 0 300000)" 100000000001
+
+# The largest map starts to print, though its first gap alone is 11 GB.
+expect "$("$PROGRAM" $largest map | head -c 1000000 | wc -c)" 1000000
