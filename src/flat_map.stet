@@ -3,8 +3,8 @@
 //
 // Lines of cells alternate with lines that trace the faces' edges. A fold is drawn as a line, and a
 // cut as its label. Each cut is on the map twice, once for each of the faces that it parts.
-import ./globe { Globe, Strip }
-import ./lattice { Point }
+import ./globe { Cell, Globe, Strip }
+import ./lattice { Heading, Point }
 import ./seams { cell_at, strip_to_east }
 import ./steps { is_pentagon }
 
@@ -118,4 +118,31 @@ fn Pen.write<E>(edit self, text: Str, column: Int, gap: Str, add: fn([u8]) fails
 
   add(gap.repeat(column - @column) + text)
   @column = column + text.size
+}
+
+// A step down the map, from a point of a strip. The edges of the faces are drawn as such steps.
+spec data Stroke { strip: Strip, from: Point, is_southwest: Bool }
+
+spec fn Stroke.has_label(self, globe: Globe, label: Str) -> Bool {
+  0 <= @from.x <= 2 * globe.size
+    and 0 <= @from.y <= globe.size
+    and label != "/"
+    and label != "\\"
+    and if @is_southwest {
+      southwest_edge(globe, @strip, @from) == label
+    } else {
+      southeast_edge(globe, @strip, @from) == label
+    }
+}
+
+spec fn Stroke.to(self) -> Point {
+  @from.moved(if @is_southwest { :sw } else { :se })
+}
+
+// Wherever a label appears in one row, it's between the same two cells.
+pub proof fn edges_with_one_label_join(globe: Globe, a: Stroke, b: Stroke, label: Str) {
+  require a.has_label(globe, label), b.has_label(globe, label)
+  require a.from.x + a.from.y == b.from.x + b.from.y
+  claim cell_at(globe, a.strip, a.from) == cell_at(globe, b.strip, b.from)
+  claim cell_at(globe, a.strip, a.to()) == cell_at(globe, b.strip, b.to())
 }
