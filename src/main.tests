@@ -1,5 +1,9 @@
 // These tests run the real main on a simulated machine.
 import server/scenarios { CommandResult, run_command }
+import ./model { model_cell_on_left, model_cells, model_distances, real_cell }
+
+type SmallSize = Int where 1 <= it <= 4
+type ShortWalk = Int where 0 <= it <= 30
 
 fn with_tool(scene: fn()) { scenarios.run(main, autostart: false, scene) }
 
@@ -17,6 +21,13 @@ test "info counts the cells" with scenarios {
       pentagons: 0 3 12 21 30 39 48 57 66 75 84 91
       north pole: 0
       south pole: 91
+      """)
+    expect run_command("1 info") == printed("""
+      cells: 12
+      hexagons: 0
+      pentagons: 0 1 2 3 4 5 6 7 8 9 10 11
+      north pole: 0
+      south pole: 11
       """)
   })
 }
@@ -148,10 +159,33 @@ test "starts are judged against the tolerance" with scenarios {
   })
 }
 
+test "each player has their own row, in the order given" with scenarios {
+  with_tool(() => {
+    // These lie along one line, and each one's address is its distance from the north pole.
+    expect run_command("10 starts 10 0 7 1 3 --tolerance 3") == CommandResult {
+      exit_code: 1,
+      stdout: """
+        steps to rivals, nearest first:
+        cell 10  3  7  9  10
+        cell 0   1  3  7  10
+        cell 7   3  4  6   7
+        cell 1   1  2  6   9
+        cell 3   2  3  4   7
+        spread   2  5  5   3
+        uneven: a spread is above 3 steps
+
+        """,
+    }
+  })
+}
+
 test "starts need two players, on different cells" with scenarios {
   with_tool(() => {
     expect run_command("3 starts 5") == refused("CELLS: must list two cells or more (see --help)")
-    expect run_command("3 starts 5 9 5") == refused("two players start on cell 5")
+    for players in ["5 9 5", "5 5", "9 5 5", "9 5 7 5 8"] {
+      expect run_command("3 starts {players}") == refused("two players start on cell 5")
+    }
+
     expect run_command("3 starts 5 92") == refused("there's no cell 92: addresses run from 0 to 91")
   })
 }
@@ -170,5 +204,85 @@ test "the map of the smallest globe" with scenarios {
       Edges with the same letter join. North is up. A star marks a pentagon.
       Brackets mark a repeat of a cell. Read its headings from where it has none.
       """)
+  })
+}
+
+test "locate, address, distance and ring print what the model has" (
+  size: SmallSize,
+  first: u8,
+  second: u8,
+) with scenarios {
+  globe = Globe { size }
+  model = model_cells(size)
+  address_of = model.map(cell => globe.address(real_cell(globe, cell)))
+  (from, to) = (Int(first) % model.size, Int(second) % model.size)
+  steps_away = model_distances(model, from)
+  ring =
+    steps_away.filter_map((i, away) => if away == steps_away[to] { address_of[i] } else { none })
+  with_tool(() => {
+    var spots = List<Text>()
+    for (face, apex, west, east) in model[from].spots {
+      spots.push("face {face}: apex {apex}, west {west}, east {east}")
+      expect run_command("{size} address {face} {apex} {west} {east}")
+        == printed("{address_of[from]}")
+    }
+
+    expect run_command("{size} locate {address_of[from]}") == printed(spots.join("\n"))
+    expect run_command("{size} distance {address_of[from]} {address_of[to]}")
+      == printed("{steps_away[to]}")
+    expect run_command("{size} ring {address_of[from]} {steps_away[to]}")
+      == printed(ring.sorted().map(address => "{address}").join("\n"))
+  })
+}
+
+fn heading_between(globe: Globe, from: Cell, to: Cell) -> Heading {
+  steps.exits(globe, from).first_where(heading => steps.neighbor(globe, from, heading) == to)
+    else panic("they are neighbors")
+}
+
+test "a walk goes where the model's does" (
+  size: SmallSize,
+  start: u8,
+  exit: u8,
+  step_count: ShortWalk,
+  veer: Side?,
+) with scenarios {
+  globe = Globe { size }
+  model = model_cells(size)
+  cells = model.map(cell => real_cell(globe, cell))
+  var here = Int(start) % model.size
+  var next = model[here].neighbors.keys()[Int(exit) % model[here].neighbors.size]
+  first_line =
+    "{globe.address(cells[here])} {heading_between(globe, cells[here], cells[next]).name}"
+  var expected = printed(first_line)
+  for done in 1..=step_count {
+    var ahead = here
+    here = next
+    is_pentagon = model[here].neighbors.size == 5
+    if is_pentagon and veer is none {
+      expected.stdout.add("{globe.address(cells[here])}\n")
+      if done < step_count {
+        expected.exit_code = 1
+        expected.stderr =
+          "hexglobe: stopped at a pentagon after {done.with_noun("step", "steps")} (see --veer)\n"
+      }
+
+      break
+    }
+
+    // Go clockwise around this cell, from the one behind.
+    for _ in 0..if is_pentagon and veer == :left { 2 } else { 3 } {
+      ahead = model_cell_on_left(model, ahead, here)
+    }
+
+    next = ahead
+    expected.stdout.add(
+      "{globe.address(cells[here])} {heading_between(globe, cells[here], cells[next]).name}\n"
+    )
+  }
+
+  option = if veer is some(side) { " --veer {side.name}" } else { "" }
+  with_tool(() => {
+    expect run_command("{size} walk {first_line} {step_count}{option}") == expected
   })
 }

@@ -32,3 +32,12 @@ expect "$("$PROGRAM" 100000 ring 0 300000)" 100000000001
 
 # The largest map starts to print, though its first gap alone is 11 GB.
 expect "$("$PROGRAM" $largest map | head -c 1000000 | wc -c)" 1000000
+
+# Output that can't be written is an error.
+if [ -w /dev/full ]; then
+  for command in map cells; do
+    code=0
+    "$PROGRAM" 3 $command > /dev/full 2> /dev/null || code=$?
+    expect $code 101
+  done
+fi
