@@ -1,5 +1,6 @@
 // These tests read the printed map as a person would, and check it against the globe.
 import ./distances { distance }
+import ./faces
 import ./globe { Cell }
 import ./steps
 
@@ -18,12 +19,15 @@ fn words_in(line: Str) -> List<Word> {
   words
 }
 
-// Even lines hold cells, and odd lines hold the marks of edges.
-fn read_map(globe: Globe) -> List<List<Word>> {
+fn map_text(globe: Globe) -> Text {
   var bytes = List<u8>()
   draw(globe, piece => bytes.extend(piece))
-  text = bytes.into_text() else panic("a map is text")
-  text.lines().map(line => words_in(line))
+  bytes.into_text() else panic("a map is text")
+}
+
+// Even lines hold cells, and odd lines hold the marks of edges.
+fn read_map(globe: Globe) -> List<List<Word>> {
+  map_text(globe).lines().map(line => words_in(line))
 }
 
 fn Word.address(self) -> Int {
@@ -91,6 +95,34 @@ test "each of the eleven labels is on two edges, which have the same cells" {
   expect labels.size == 11
   expect counts.size == 11 * globe.size
   expect counts.all((_, count) => count == 2)
+}
+
+// Whether a step between two neighbors runs along an edge, and so lies on two faces.
+fn is_along_edge(globe: Globe, from: Cell, to: Cell) -> Bool {
+  far_spots = faces.spots(globe, to)
+  faces.spots(globe, from).count(near => far_spots.any(far => far.face == near.face)) == 2
+}
+
+test "every edge of a face is traced, midway between its cells, and nothing else is" {
+  globe = Globe { size: each(sizes) }
+  lines = read_map(globe)
+  var traced = Set<(Int, Int)>()
+  for i in 1..lines.size by 2 {
+    for mark in lines[i] {
+      (above, below) = (nearest(lines[i - 1], mark.middle), nearest(lines[i + 1], mark.middle))
+      expect is_along_edge(globe, above.cell(globe), below.cell(globe))
+      expect (above.middle + below.middle - 2 * mark.middle).abs() <= 1
+      if mark.text is "/" | "\\" { expect (mark.text == "/") == (below.middle < above.middle) }
+      _ = traced.add((above.address(), below.address()))
+    }
+  }
+
+  // Twenty of the thirty edges slope, and the other ten lie along two lines of the map.
+  expect traced.size == 20 * globe.size
+  for i, line in map_text(globe).lines() {
+    is_level_edge = i == 2 * globe.size or i == 4 * globe.size
+    expect if is_level_edge { not line.trim_start().has(' ') } else { not line.has('-') }
+  }
 }
 
 type SeenEnough {}
