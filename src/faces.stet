@@ -95,9 +95,6 @@ pub fn spots(globe: Globe, cell: Cell) -> List<Spot> {
       found.has(spot) == (spot.face < face and spot.is_at(globe, cell))
     }
 
-    invariant every spot in found { spot.face < face }
-    invariant is_in_order_of_face(found)
-
     if spot_on(globe, cell, face) is some(spot) { found.push(spot) }
   }
 
@@ -187,13 +184,12 @@ pub proof fn neighbors_touch_on_a_face(globe: Globe, from: Pose) {
   claim touch_on_a_face(globe, from.cell, neighbor(globe, from.cell, from.heading))
 
   steps.turning_around_leads_back(globe, from)
-  back = step(globe, from).turned_around()
-  if stays_in_strip(globe, from) {
-    step_in_strip_is_on_a_face(globe, from)
-  } else {
-    prove stays_in_strip(globe, back)
-    step_in_strip_is_on_a_face(globe, back)
-  }
+
+  // A step that leaves its strip is on the same face as the step back, which doesn't.
+  step_in_strip_is_on_a_face(
+    globe,
+    if stays_in_strip(globe, from) { from } else { step(globe, from).turned_around() },
+  )
 }
 
 // The pentagons are the solid's corners. The six northern ones lack `nw`, and the others lack `sw`.

@@ -41,6 +41,8 @@ proof fn dedup_leaves_rising_addresses(globe: Globe, cells: [Cell]) {
 
   if cells.size > 0 {
     dedup_leaves_rising_addresses(globe, cells[..cells.size - 1])
+
+    // Cells that tie in the sort are the same cell, so `dedup` finds every repeat.
     prove every cell in cells { globe.cell(globe.address(cell)) == cell } by {
       no_two_cells_share_an_address(globe, cell)
     }

@@ -129,7 +129,6 @@ proof fn no_step_gains_more_than_one(globe: Globe, cell: Cell, goal: Cell) {
     steps.turning_around_leads_back(globe, pose)
     step_adds_at_most_one(globe, goal, steps.step(globe, pose).turned_around())
     distance_is_mutual(globe, goal, cell)
-    distance_is_mutual(globe, goal, neighbor(globe, cell, heading))
   }
 }
 
