@@ -14,7 +14,7 @@
 ## Rules that must always hold
 1. Every cell has one address, even on a seam, and every address is one cell.
 2. Exactly twelve cells have five neighbors, and all the others have six.
-3. If you're my neighbor, I'm yours.
+3. If you're my neighbor, I'm yours. We're neighbors exactly when we touch on a face.
 4. A distance is the true fewest steps, and rings and paths agree with it.
 5. A heading survives a seam: turning around leads back, and left and right never swap.
 6. Starts are never called even while one player's rivals are closer than another's, by more than I
@@ -28,6 +28,8 @@
 - The north pole and the northern pentagons lack `nw`. The southern ones and the south pole lack `sw`.
 - A walk that starts on a heading that its pentagon lacks is refused. One whose last step lands on a
   pentagon succeeds, and without `--veer` its last line has no heading.
+- Left and right are the walker's own, on the outside of the globe. Heading south, left is east.
+- `locate` lists a cell's faces in order of number.
 - Of equally short ways to go, a path takes the first clockwise from `ne`.
 - A ring beyond the far side of the globe is empty, which isn't an error.
 - Two players on the same cell are refused.

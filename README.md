@@ -80,20 +80,37 @@ radius, and is held in memory: 18 million cells take 3 seconds and 0.8 GB.
 ## What's proved, and what's tested
 
 These are proved, for every size:
-- Every cell has one address, and every address in range is one cell.
-- Exactly twelve cells have five different neighbors, and all the others have six.
+- Every cell has one address, and every address in range is one cell. They run strip by strip.
+- Two spots have the same address exactly when they're the same place on the solid, so a cell on a
+  seam has one address from either face.
+- Every cell lies on a face, and `locate` finds each face that it's on, once and in order.
+- Two cells are neighbors exactly when they touch on a face.
+- Exactly twelve cells have five different neighbors, and all the others have six. Those twelve are
+  the solid's corners.
 - Being neighbors is mutual: after any step, turning around leads back.
-- Left and right never swap at a seam: keeping to one side circles a corner in three steps.
+- Neighbors are listed clockwise, and left and right never swap at a seam: keeping to one side
+  circles a corner in three steps.
+- A walk keeps straight on at a hexagon. At every pentagon, it veers to the side that was asked for.
 - A distance is the true fewest steps. No route is shorter, and each step of a path is one closer.
-- A ring has all the cells at that distance, and no others.
-- Starts are called even exactly when the rule above holds, by those distances. Then no player's
-  nearest rival is closer than another's by more than the tolerance.
+  Of equally good steps, a path takes the first clockwise from `ne`.
+- A ring has all the cells at that distance and no others, once each and in order of address.
+- The steps to each rival are those distances, and each spread is the most that two players differ.
+  Starts are called even exactly when no spread is above the tolerance. Then however many rivals one
+  player has within some reach, every other has at least as many within that reach plus the
+  tolerance.
+- Two edges that are given the same letter join: at each height on the map, that letter is between
+  the same two cells. Where it's printed is only tested.
+- Working out an address, a spot, a step, a distance, a ring or a verdict never overflows or panics,
+  given cells of that globe and enough memory. That trusts some of Stet's library, such as its sort.
 
+The proofs stop at the functions that work out the answers, and for a walk or a path, at one step.
 These are only tested:
-- That the cells fit together as the twenty faces do, and that a spot on a seam gets the same
-  address from each face. Globes up to size 7 are compared with a separate, plain model.
-- That a ring is in order and has no repeats, and which way a walk veers at a pentagon.
-- The map. Tests read it back, and check its cells, headings and labels against the globe.
-- Reading the command line, and printing the answers.
+- Reading the command line, refusing bad questions, going from step to step, and printing. What
+  `locate`, `address`, `distance`, `ring` and `walk` print is compared with a separate, plain model
+  up to size 4, and the other commands with examples.
+- Drawing the map. Tests read it back, and check that it shows every cell, that each edge is traced
+  and each cut labeled twice, and that headings point as they're drawn.
+- Which neighbor of a pole each heading names. Only their clockwise order is proved.
 
-Arithmetic that isn't proved to fit is checked as it runs, so it never wraps.
+The command's and the map's own arithmetic is checked as it runs, so it never wraps, and so is that
+the command only asks about cells of its globe.
