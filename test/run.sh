@@ -27,7 +27,7 @@ expect "$("$PROGRAM" $largest starts $pentagons | tail -n 1)" "even: no spread i
 expect "$("$PROGRAM" 300 map | wc -l)" $((6 * 300 + 1 + 3))
 expect "$("$PROGRAM" 300 cells | awk 'NF == 6' | wc -l)" 12
 
-# With six-digit addresses, each cell is still a word of its own, and is shown once without brackets.
+# With six-digit addresses, each cell is still a word of its own, shown once without brackets.
 shown=$("$PROGRAM" 150 map | tr -s ' *-' '\n' | grep -x '[0-9][0-9]*' | sort -n | cksum)
 expect "$shown" "$(seq 0 225001 | cksum)"
 
