@@ -38,10 +38,20 @@ expect "$("$PROGRAM" 100000 ring 0 300000)" 100000000001
 expect "$("$PROGRAM" $largest map | head -c 1000000 | wc -c)" 1000000
 
 # Output that can't be written is an error.
+expect_loss_reported() {
+  code=0
+  timeout 20 "$PROGRAM" "$@" > /dev/full 2> /dev/null || code=$?
+  expect "$* exits with $code" "$* exits with 101"
+}
+
 if [ -w /dev/full ]; then
-  for command in map cells; do
-    code=0
-    "$PROGRAM" 3 $command > /dev/full 2> /dev/null || code=$?
-    expect $code 101
-  done
+  expect_loss_reported 3 map
+  expect_loss_reported 3 cells
+
+  # These would otherwise exit with 1.
+  expect_loss_reported 3 starts 0 3 12
+  expect_loss_reported 3 walk 2 ne 3
+
+  # This would otherwise go on for thousands of years.
+  expect_loss_reported $largest cells
 fi
