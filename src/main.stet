@@ -204,6 +204,11 @@ fn report(exit_code: u8, message: Str) -> u8 {
 }
 
 fn main() -> u8 {
+  // Lost output is never passed off as an answer. `Console` can't report a loss, and Stet only
+  // makes up for that when the exit code is 0.
+  claim never uses Stdout except [io.with_stdout, cli.read, cli.report]
+  claim if io.with_stdout failed _ { result >= 2 }
+
   options = cli.read<Options>("hexglobe") catch e { return cli.report(e) }
   answer(Globe { size: options.size }, options.command) catch e {
     match e {

@@ -45,13 +45,18 @@ expect_loss_reported() {
 }
 
 if [ -w /dev/full ]; then
-  expect_loss_reported 3 map
-  expect_loss_reported 3 cells
+  for question in info "neighbors 5" cells "locate 5" "address 1 1 1 1" "distance 2 23" \
+      "path 2 23" "ring 5 1" "walk 2 e 3" "starts 0 91" map; do
+    expect_loss_reported 3 $question
+  done
 
   # These would otherwise exit with 1.
   expect_loss_reported 3 starts 0 3 12
   expect_loss_reported 3 walk 2 ne 3
 
-  # This would otherwise go on for thousands of years.
+  # A long answer stops at the loss. These would otherwise take from minutes to thousands of years.
   expect_loss_reported $largest cells
+  expect_loss_reported $largest map
+  expect_loss_reported $largest path 0 9223372027261576891
+  expect_loss_reported 3 walk 5 e 9223372036854775807 --veer left
 fi
