@@ -49,6 +49,9 @@ Starts is cli.Cli { tolerance as "--tolerance STEPS" }
 // A question that makes no sense on this globe.
 type BadQuestion { message: Text }
 
+// Adds text to the answer, and fails once any of it has been lost.
+type Output = fn([u8]) fails io.Error
+
 fn cell_at(globe: Globe, address: Int) -> Cell {
   globe.cell(address) else fail BadQuestion {
     message: "there's no cell {address}: addresses run from 0 to {globe.cell_count() - 1}",
@@ -59,59 +62,59 @@ fn addresses(globe: Globe, cells: [Cell]) -> Text {
   cells.map(cell => "{globe.address(cell)}").join(" ")
 }
 
-fn print_info(globe: Globe) {
-  Console.print("cells: {globe.cell_count()}")
-  Console.print("hexagons: {globe.cell_count() - 12}")
-  Console.print("pentagons: {addresses(globe, steps.pentagons(globe))}")
-  Console.print("north pole: {globe.address(globe.north_pole())}")
-  Console.print("south pole: {globe.address(globe.south_pole())}")
+fn print_info(globe: Globe, add: Output) {
+  add("cells: {globe.cell_count()}\n")
+  add("hexagons: {globe.cell_count() - 12}\n")
+  add("pentagons: {addresses(globe, steps.pentagons(globe))}\n")
+  add("north pole: {globe.address(globe.north_pole())}\n")
+  add("south pole: {globe.address(globe.south_pole())}\n")
 }
 
-fn print_neighbors(globe: Globe, cell: Cell) {
+fn print_neighbors(globe: Globe, cell: Cell, add: Output) {
   for heading in steps.exits(globe, cell) {
-    Console.print("{heading.name} {globe.address(steps.neighbor(globe, cell, heading))}")
+    add("{heading.name} {globe.address(steps.neighbor(globe, cell, heading))}\n")
   }
 }
 
-fn print_cells(globe: Globe) {
+fn print_cells(globe: Globe, add: Output) {
   for address in 0..globe.cell_count() {
     cell = globe.cell(address) else panic("every address below the count has a cell")
     neighbors = steps.exits(globe, cell).map(heading => steps.neighbor(globe, cell, heading))
-    Console.print("{address}: {addresses(globe, neighbors)}")
+    add("{address}: {addresses(globe, neighbors)}\n")
   }
 }
 
-fn print_spots(globe: Globe, cell: Cell) {
+fn print_spots(globe: Globe, cell: Cell, add: Output) {
   for spot in faces.spots(globe, cell) {
-    Console.print("face {spot.face}: apex {spot.apex}, west {spot.west}, east {spot.east}")
+    add("face {spot.face}: apex {spot.apex}, west {spot.west}, east {spot.east}\n")
   }
 }
 
-fn print_address(globe: Globe, spot: Spot) {
+fn print_address(globe: Globe, spot: Spot, add: Output) {
   if not spot.is_on(globe) {
     fail BadQuestion { message: "the weights must be 0 or more, and add up to {globe.size}" }
   }
 
-  Console.print("{globe.address(spot.cell(globe))}")
+  add("{globe.address(spot.cell(globe))}\n")
 }
 
-fn print_pose(globe: Globe, pose: Pose) {
-  Console.print("{globe.address(pose.cell)} {pose.heading.name}")
+fn print_pose(globe: Globe, pose: Pose, add: Output) {
+  add("{globe.address(pose.cell)} {pose.heading.name}\n")
 }
 
 // Returns the exit code, which is 1 if a pentagon cut the walk short.
-fn print_walk(globe: Globe, start: Pose, step_count: StepCount, veer: Side?) -> u8 {
+fn print_walk(globe: Globe, start: Pose, step_count: StepCount, veer: Side?, add: Output) -> u8 {
   if not steps.can_step(globe, start) {
     address = globe.address(start.cell)
     fail BadQuestion { message: "cell {address} is a pentagon, with no {start.heading.name} side" }
   }
 
   var pose = start
-  print_pose(globe, pose)
+  print_pose(globe, pose, add)
   for done in 0..step_count {
     arrival = steps.step(globe, pose)
     pose = walks.onward(globe, arrival, veer) else {
-      Console.print("{globe.address(arrival.cell)}")
+      add("{globe.address(arrival.cell)}\n")
       if done + 1 == step_count { return 0 }
       return report(
         1,
@@ -119,28 +122,28 @@ fn print_walk(globe: Globe, start: Pose, step_count: StepCount, veer: Side?) -> 
       )
     }
 
-    print_pose(globe, pose)
+    print_pose(globe, pose, add)
   }
 
   0
 }
 
-fn print_path(globe: Globe, from: Cell, to: Cell) {
+fn print_path(globe: Globe, from: Cell, to: Cell, add: Output) {
   var cell = from
   while distances.heading_toward(globe, cell, to) is some(heading) {
-    print_pose(globe, Pose { cell, heading })
+    print_pose(globe, Pose { cell, heading }, add)
     cell = steps.neighbor(globe, cell, heading)
   }
 
-  Console.print("{globe.address(cell)}")
+  add("{globe.address(cell)}\n")
 }
 
-fn print_ring(globe: Globe, center: Cell, radius: StepCount) {
-  for cell in rings.ring(globe, center, radius) { Console.print("{globe.address(cell)}") }
+fn print_ring(globe: Globe, center: Cell, radius: StepCount, add: Output) {
+  for cell in rings.ring(globe, center, radius) { add("{globe.address(cell)}\n") }
 }
 
 // Returns the exit code, which is 1 if the starts are uneven.
-fn print_starts(globe: Globe, players: Players, tolerance: StepCount) -> u8 {
+fn print_starts(globe: Globe, players: Players, tolerance: StepCount, add: Output) -> u8 {
   var cells = List<Cell>(), taken = Set<Int>()
   for address in players {
     cells.push(cell_at(globe, address))
@@ -159,10 +162,10 @@ fn print_starts(globe: Globe, players: Players, tolerance: StepCount) -> u8 {
   alignments =
     List.filled_by(players.size, column => if column == 0 { unicode.Align.left } else { :right })
 
-  Console.print("steps to rivals, nearest first:")
-  Console.print(unicode.format_table(rows, alignments).trim_end())
+  add("steps to rivals, nearest first:\n")
+  add(unicode.format_table(rows, alignments))
   verdict = if spacing.is_even { "even: no" } else { "uneven: a" }
-  Console.print("{verdict} spread is above {tolerance.with_noun("step", "steps")}")
+  add("{verdict} spread is above {tolerance.with_noun("step", "steps")}\n")
   if spacing.is_even { 0 } else { 1 }
 }
 
@@ -172,28 +175,29 @@ fn table_row(title: Str, numbers: [Int]) -> List<Text> {
   row
 }
 
-fn print_map(globe: Globe) {
-  io.with_stdout(add => flat_map.draw(globe, add))
-  Console.print("\n{flat_map.legend}")
+fn print_map(globe: Globe, add: Output) {
+  flat_map.draw(globe, add)
+  add("\n{flat_map.legend}\n")
 }
 
-fn answer(globe: Globe, command: Command) -> u8 {
+fn answer(globe: Globe, command: Command, add: Output) -> u8 {
   match command {
-    :info => print_info(globe)
-    :neighbors(cell) => print_neighbors(globe, cell_at(globe, cell))
-    :cells => print_cells(globe)
-    :locate(cell) => print_spots(globe, cell_at(globe, cell))
-    :address(face, apex, west, east) => print_address(globe, Spot { face, apex, west, east })
+    :info => print_info(globe, add)
+    :neighbors(cell) => print_neighbors(globe, cell_at(globe, cell), add)
+    :cells => print_cells(globe, add)
+    :locate(cell) => print_spots(globe, cell_at(globe, cell), add)
+    :address(face, apex, west, east) => print_address(globe, Spot { face, apex, west, east }, add)
     :walk(cell, heading, step_count, walk) => {
-      return print_walk(globe, Pose { cell: cell_at(globe, cell), heading }, step_count, walk.veer)
+      start = Pose { cell: cell_at(globe, cell), heading }
+      return print_walk(globe, start, step_count, walk.veer, add)
     }
     :distance(from, to) => {
-      Console.print("{distances.distance(globe, cell_at(globe, from), cell_at(globe, to))}")
+      add("{distances.distance(globe, cell_at(globe, from), cell_at(globe, to))}\n")
     }
-    :path(from, to) => print_path(globe, cell_at(globe, from), cell_at(globe, to))
-    :ring(cell, radius) => print_ring(globe, cell_at(globe, cell), radius)
-    :starts(players, options) => return print_starts(globe, players, options.tolerance)
-    :map => print_map(globe)
+    :path(from, to) => print_path(globe, cell_at(globe, from), cell_at(globe, to), add)
+    :ring(cell, radius) => print_ring(globe, cell_at(globe, cell), radius, add)
+    :starts(players, options) => return print_starts(globe, players, options.tolerance, add)
+    :map => print_map(globe, add)
   }
 
   0
@@ -210,10 +214,15 @@ fn main() -> u8 {
   claim if io.with_stdout failed _ { result >= 2 }
 
   options = cli.read<Options>("hexglobe") catch e { return cli.report(e) }
-  answer(Globe { size: options.size }, options.command) catch e {
-    match e {
+  var exit_code: u8 = 0
+  io.with_stdout(add => {
+    exit_code = answer(Globe { size: options.size }, options.command, add)
+  }) catch e {
+    return match e {
       BadQuestion(question) => report(2, question.message)
       io.Error(reason) => report(101, "output was lost: {reason}")
     }
   }
+
+  exit_code
 }
