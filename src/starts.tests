@@ -3,6 +3,9 @@ import ./steps
 
 type Tolerance = Int where 0 <= it <= 3
 
+// With the first two players, that's one for each of the 42 cells at size 2.
+type MorePlayers = List<u8> where it.size <= 40
+
 fn cells_at(globe: Globe, addresses: [Int]) -> List<Cell> {
   addresses.map(address => globe.cell(address) else panic("it's in range"))
 }
@@ -25,7 +28,7 @@ test "a player between two others is squeezed, though all have equally near riva
 test "the verdict matches a search of the model" (
   first: u8,
   second: u8,
-  more: List<u8>,
+  more: MorePlayers,
   tolerance: Tolerance,
 ) {
   set_time_limit(120s)
