@@ -44,10 +44,12 @@ Each is written `hexglobe SIZE COMMAND`.
 | `map` | the globe unfolded. For a wide one, pipe it to `less -S` |
 
 The exit code is 1 for uneven starts or a walk that was cut short, and 2 for a bad command line.
+It's 101 if the answer couldn't be written, as on a full disk.
 
-**Headings** are `ne`, `e`, `se`, `sw`, `w` and `nw`, as the map shows them. Crossing a cut from A
-to J changes a heading's name, though the walker doesn't turn. A pentagon lacks one heading, and has
-no straight ahead, so a walk stops there unless you add `--veer left` or `--veer right`.
+**Headings** are `ne`, `e`, `se`, `sw`, `w` and `nw`, as the map shows them. Crossing any of the
+cuts A to J changes a heading's name, though the walker doesn't turn. At a pole, ask `neighbors`,
+since the map can't show all five. A pentagon lacks one heading, and has no straight ahead, so a
+walk stops there unless you add `--veer left` or `--veer right`.
 
     $ hexglobe 2 walk 1 e 3
     1 e
@@ -56,7 +58,9 @@ no straight ahead, so a walk stops there unless you add `--veer left` or `--veer
     13 se
 
 **Starts** are even if all players are as far from their nearest rival, as far from their second
-nearest, and so on. A spread is how much they differ, and `--tolerance STEPS` allows some.
+nearest, and so on. A spread is how much they differ, and `--tolerance STEPS` allows some. Even
+means fair, and not far apart: any two players are even, and so are three who all touch. The table
+shows how close they are.
 
     $ hexglobe 2 starts 0 6 22 --tolerance 1
     steps to rivals, nearest first:
@@ -75,7 +79,8 @@ the size: one for the face's apex, and one for each end of its level edge.
     face 2: apex 1, west 1, east 0
 
 A distance needs no search, so it's instant at any size. A ring takes time in proportion to its
-radius, and is held in memory: 18 million cells take 3 seconds and 0.8 GB.
+radius, even if it has few cells: the far pole alone takes 6 seconds at size 10 million. It's also
+held in memory: 18 million cells take 3 seconds and 0.8 GB.
 
 ## What's proved, and what's tested
 
@@ -102,12 +107,14 @@ These are proved, for every size:
   the same two cells. Where it's printed is only tested.
 - Working out an address, a spot, a step, a distance, a ring or a verdict never overflows or panics,
   given cells of that globe and enough memory. That trusts some of Stet's library, such as its sort.
+- If Stet's library reports that part of an answer couldn't be written, the exit code isn't 0 or 1.
 
-The proofs stop at the functions that work out the answers, and for a walk or a path, at one step.
-These are only tested:
+Otherwise the proofs stop at the functions that work out the answers, and for a walk or a path, at
+one step. These are only tested:
 - Reading the command line, refusing bad questions, going from step to step, and printing. What
   `locate`, `address`, `distance`, `ring` and `walk` print is compared with a separate, plain model
   up to size 4, and the other commands with examples.
+- That each command notices a full disk, stops there, and exits with 101.
 - Drawing the map. Tests read it back, and check that it shows every cell, that each edge is traced
   and each cut labeled twice, and that headings point as they're drawn.
 - Which neighbor of a pole each heading names. Only their clockwise order is proved.
