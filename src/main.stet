@@ -9,9 +9,11 @@ import ./flat_map
 import ./globe { Cell, Globe, GlobeSize }
 import ./lattice { Heading, StepCount }
 import ./rings
+import ./sea_file { NotAnAddress }
 import ./starts
 import ./steps { Pose }
 import ./walks { Side }
+import ./world { World, max_searched_size }
 
 // Answers questions about a globe of hexagons and twelve pentagons.
 data Options {
@@ -35,7 +37,8 @@ type Command =
 type Players = List<Int> where it.size >= 2, "must list two cells or more"
 
 data Walk {
-  veer: Side?,  // bear this way at each pentagon, instead of stopping
+  veer: Side?,     // bear this way at each pentagon, instead of stopping
+  sea: cli.File?,  // a file that lists the cells at sea
 }
 
 data Starts {
@@ -43,7 +46,7 @@ data Starts {
 }
 
 Options is cli.Cli { size as "SIZE", command as "COMMAND" }
-Walk is cli.Cli { veer as "--veer" }
+Walk is cli.Cli { veer as "--veer", sea as "--sea FILE" }
 Starts is cli.Cli { tolerance as "--tolerance STEPS" }
 
 // A question that makes no sense on this globe.
@@ -52,10 +55,44 @@ type BadQuestion { message: Text }
 // Adds text to the answer, and fails once any of it has been lost.
 type Output = fn([u8]) fails io.Error
 
+fn no_such_cell(globe: Globe, name: Str) -> Text {
+  "there's no cell {name}: addresses run from 0 to {globe.cell_count() - 1}"
+}
+
 fn cell_at(globe: Globe, address: Int) -> Cell {
-  globe.cell(address) else fail BadQuestion {
-    message: "there's no cell {address}: addresses run from 0 to {globe.cell_count() - 1}",
+  globe.cell(address) else fail BadQuestion { message: no_such_cell(globe, "{address}") }
+}
+
+fn land_at(world: World, address: Int) -> Cell {
+  cell = cell_at(world.globe, address)
+  if not world.is_land(cell) { fail BadQuestion { message: "cell {address} is at sea" } }
+  cell
+}
+
+fn check_size(globe: Globe, feature: Str) {
+  if globe.size > max_searched_size {
+    fail BadQuestion { message: "{feature} only works up to size {max_searched_size}" }
   }
+}
+
+// With no file, the world is all land.
+fn read_world(globe: Globe, sea: Path?) -> World {
+  var world = World(globe), line_number = 0
+  path = sea else return world
+  check_size(globe, "--sea")
+  io.reader(path).each_line(line => {
+    line_number += 1
+    sea_file.read_line(edit world, line)
+  }) catch e {
+    fail BadQuestion {
+      message: match e {
+        NotAnAddress(bad) => "line {line_number} of the sea: {no_such_cell(globe, bad.word)}"
+        io.Error(reason) => "can't read the sea: {reason}"
+      },
+    }
+  }
+
+  world
 }
 
 fn addresses(globe: Globe, cells: [Cell]) -> Text {
@@ -102,8 +139,9 @@ fn print_pose(globe: Globe, pose: Pose, add: Output) {
   add("{globe.address(pose.cell)} {pose.heading.name}\n")
 }
 
-// Returns the exit code, which is 1 if a pentagon cut the walk short.
-fn print_walk(globe: Globe, start: Pose, step_count: StepCount, veer: Side?, add: Output) -> u8 {
+// Returns the exit code, which is 1 if a pentagon or the sea cut the walk short.
+fn print_walk(world: World, start: Pose, step_count: StepCount, veer: Side?, add: Output) -> u8 {
+  globe = world.globe
   if not steps.can_step(globe, start) {
     address = globe.address(start.cell)
     fail BadQuestion { message: "cell {address} is a pentagon, with no {start.heading.name} side" }
@@ -113,6 +151,11 @@ fn print_walk(globe: Globe, start: Pose, step_count: StepCount, veer: Side?, add
   print_pose(globe, pose, add)
   for done in 0..step_count {
     arrival = steps.step(globe, pose)
+    if not world.is_land(arrival.cell) {
+      address = globe.address(arrival.cell)
+      return report(1, "stopped after {done.with_noun("step", "steps")}: cell {address} is at sea")
+    }
+
     pose = walks.onward(globe, arrival, veer) else {
       add("{globe.address(arrival.cell)}\n")
       if done + 1 == step_count { return 0 }
@@ -188,8 +231,9 @@ fn answer(globe: Globe, command: Command, add: Output) -> u8 {
     :locate(cell) => print_spots(globe, cell_at(globe, cell), add)
     :address(face, apex, west, east) => print_address(globe, Spot { face, apex, west, east }, add)
     :walk(cell, heading, step_count, walk) => {
-      start = Pose { cell: cell_at(globe, cell), heading }
-      return print_walk(globe, start, step_count, walk.veer, add)
+      world = read_world(globe, walk.sea?.path())
+      start = Pose { cell: land_at(world, cell), heading }
+      return print_walk(world, start, step_count, walk.veer, add)
     }
     :distance(from, to) => {
       add("{distances.distance(globe, cell_at(globe, from), cell_at(globe, to))}\n")

@@ -1,5 +1,5 @@
 // These tests run the real main on a simulated machine.
-import server/scenarios { CommandResult, run_command }
+import server/scenarios { CommandResult, run_command, write_file }
 import ./model { model_cell_on_left, model_cells, model_distances, real_cell }
 
 type SmallSize = Int where 1 <= it <= 4
@@ -284,5 +284,63 @@ test "a walk goes where the model's does" (
   option = if veer is some(side) { " --veer {side.name}" } else { "" }
   with_tool(() => {
     expect run_command("{size} walk {first_line} {step_count}{option}") == expected
+  })
+}
+
+// Runs a command with a sea file that holds this text.
+fn run_with_sea(command: Str, sea: [u8]) -> CommandResult {
+  write_file("sea.txt", sea)
+  run_command("{command} --sea sea.txt")
+}
+
+test "a walk stops rather than step into the sea" with scenarios {
+  with_tool(() => {
+    expect run_with_sea("2 walk 0 sw 5 --veer left", "6 7 38 39") == CommandResult {
+      exit_code: 1,
+      stdout: "0 sw\n1 sw\n2 se\n4 se\n",
+      stderr: "hexglobe: stopped after 3 steps: cell 6 is at sea\n",
+    }
+
+    // It may end on the shore, and a pentagon at sea is like any other sea cell.
+    expect run_with_sea("3 walk 2 ne 1", "0") == printed("2 ne\n1 ne")
+    expect run_with_sea("3 walk 1 ne 1", "0") == CommandResult {
+      exit_code: 1,
+      stdout: "1 ne\n",
+      stderr: "hexglobe: stopped after 0 steps: cell 0 is at sea\n",
+    }
+
+    expect run_with_sea("3 walk 1 ne 0", "1") == refused("cell 1 is at sea")
+  })
+}
+
+test "a sea file has addresses, white space and comments" with scenarios {
+  sea = concat(["\u{feff}4 5\t12\r\n\n  # 6 and caf", [0xe9], "\n13#7\n4 4 007\n41 # 8 # 9"])
+  with_tool(() => {
+    at_sea = List
+      .filled_by(42, address => address)
+      .filter(address => run_with_sea("2 walk {address} e 0", sea).exit_code == 2)
+    expect at_sea == [4, 5, 7, 12, 13, 41]
+  })
+}
+
+test "a word that's no address is refused, with its line" with scenarios {
+  word = each("42", "-1", "4,5", "4.0", "9~", "sea", "9223372036854775808")
+  with_tool(() => {
+    expect run_with_sea("2 walk 0 e 1", "# coast\n\n12 {word} 13\n99\n")
+      == refused("line 3 of the sea: there's no cell {word}: addresses run from 0 to 41")
+  })
+}
+
+test "a sea file that can't be read is refused" with scenarios {
+  with_tool(() => {
+    expect run_command("2 walk 0 e 1 --sea lost.txt")
+      == refused(`can't read the sea: "lost.txt": no such file or folder`)
+  })
+}
+
+test "a sea is refused above size 1,000, even if it's empty" with scenarios {
+  with_tool(() => {
+    expect run_with_sea("1000 walk 1 sw 1", "") == printed("1 sw\n2 sw")
+    expect run_with_sea("1001 walk 1 sw 1", "") == refused("--sea only works up to size 1000")
   })
 }
