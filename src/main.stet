@@ -9,6 +9,7 @@ import ./flat_map
 import ./globe { Cell, Globe, GlobeSize }
 import ./lattice { Heading, StepCount }
 import ./rings
+import ./routes { Routes }
 import ./sea_file { NotAnAddress }
 import ./starts
 import ./steps { Pose }
@@ -28,13 +29,17 @@ type Command =
   | locate(cell: Int)  // list the faces that a cell lies on, with its weights on each
   | address(face: Face, apex: Int, west: Int, east: Int)  // find the cell at a spot on a face
   | walk(cell: Int, heading: Heading, steps: StepCount, Walk)  // walk straight on, across seams
-  | distance(from: Int, to: Int)  // count the fewest steps between two cells
+  | distance(from: Int, to: Int, Sea)  // count the fewest steps between two cells
   | path(from: Int, to: Int)  // list the cells and headings of a shortest path
   | ring(cell: Int, steps: StepCount)  // list the cells that are exactly so many steps away
   | starts(cells: Players, Starts)  // check how evenly the players' starting cells are spaced
   | map  // print the globe unfolded, with labels on the edges that join
 
 type Players = List<Int> where it.size >= 2, "must list two cells or more"
+
+data Sea {
+  sea: cli.File?,  // a file that lists the cells at sea
+}
 
 data Walk {
   veer: Side?,     // bear this way at each pentagon, instead of stopping
@@ -46,6 +51,7 @@ data Starts {
 }
 
 Options is cli.Cli { size as "SIZE", command as "COMMAND" }
+Sea is cli.Cli { sea as "--sea FILE" }
 Walk is cli.Cli { veer as "--veer", sea as "--sea FILE" }
 Starts is cli.Cli { tolerance as "--tolerance STEPS" }
 
@@ -171,6 +177,17 @@ fn print_walk(world: World, start: Pose, step_count: StepCount, veer: Side?, add
   0
 }
 
+fn report_no_route(globe: Globe, from: Cell, to: Cell) -> u8 {
+  report(1, "no route over land from {globe.address(from)} to {globe.address(to)}")
+}
+
+// Returns the exit code, which is 1 if there's no route.
+fn print_distance(world: World, from: Cell, to: Cell, add: Output) -> u8 {
+  distance = Routes(world, from).distance(to) else return report_no_route(world.globe, from, to)
+  add("{distance}\n")
+  0
+}
+
 fn print_path(globe: Globe, from: Cell, to: Cell, add: Output) {
   var cell = from
   while distances.heading_toward(globe, cell, to) is some(heading) {
@@ -235,8 +252,9 @@ fn answer(globe: Globe, command: Command, add: Output) -> u8 {
       start = Pose { cell: land_at(world, cell), heading }
       return print_walk(world, start, step_count, walk.veer, add)
     }
-    :distance(from, to) => {
-      add("{distances.distance(globe, cell_at(globe, from), cell_at(globe, to))}\n")
+    :distance(from, to, options) => {
+      world = read_world(globe, options.sea?.path())
+      return print_distance(world, land_at(world, from), land_at(world, to), add)
     }
     :path(from, to) => print_path(globe, cell_at(globe, from), cell_at(globe, to), add)
     :ring(cell, radius) => print_ring(globe, cell_at(globe, cell), radius, add)

@@ -287,6 +287,12 @@ test "a walk goes where the model's does" (
   })
 }
 
+// These cut a globe of size 2 in half, or nearly.
+const equator = "4\n5\n12\n13\n20\n21\n28\n29\n36\n37\n"
+
+const bridged_equator =
+  "# the equator, but for a bridge at 21\n4 5 12 13 20\n\n28\t29 36 37  # 21\n4\n"
+
 // Runs a command with a sea file that holds this text.
 fn run_with_sea(command: Str, sea: [u8]) -> CommandResult {
   write_file("sea.txt", sea)
@@ -342,5 +348,23 @@ test "a sea is refused above size 1,000, even if it's empty" with scenarios {
   with_tool(() => {
     expect run_with_sea("1000 walk 1 sw 1", "") == printed("1 sw\n2 sw")
     expect run_with_sea("1001 walk 1 sw 1", "") == refused("--sea only works up to size 1000")
+  })
+}
+
+test "a distance goes around the sea, if there's a way" with scenarios {
+  with_tool(() => {
+    expect run_with_sea("2 distance 3 7", bridged_equator) == printed("8")
+    expect run_with_sea("2 distance 0 41", equator)
+      == CommandResult { exit_code: 1, stderr: "hexglobe: no route over land from 0 to 41\n" }
+    expect run_with_sea("2 distance 0 1", "# coast\n4 5\n12 42 13\n")
+      == refused("line 3 of the sea: there's no cell 42: addresses run from 0 to 41")
+  })
+}
+
+test "a question about a cell at sea is refused" with scenarios {
+  with_tool(() => {
+    for question in ["distance 4 0", "distance 0 4", "distance 4 4"] {
+      expect run_with_sea("2 {question}", equator) == refused("cell 4 is at sea")
+    }
   })
 }

@@ -1,7 +1,9 @@
 // A slow, plain globe to compare with. It knows nothing of strips or seams: a cell is a blend of
 // the solid's twelve corners, so faces that share corners share cells without being told to.
+import random
 import ./faces { Spot }
 import ./globe { Cell, Globe }
+import ./world { World }
 
 // The corners of each face, as apex, west and east. 0 and 11 are the poles, 1 to 5 are the northern
 // circle, and 6 to 10 are the southern one.
@@ -65,13 +67,13 @@ pub fn model_cells(size: Int) -> List<ModelCell> {
   cells
 }
 
-// Counts the steps from one cell to each of the others, by a breadth-first search.
-pub fn model_distances(cells: [ModelCell], from: Int) -> Map<Int, Int> {
+// Counts the steps from one cell to each that can be reached over land, by a breadth-first search.
+pub fn model_distances(cells: [ModelCell], from: Int, sea: Set<Int> = Set()) -> Map<Int, Int> {
   var distances = Map.of_pairs([(from, 0)]), queue = Deque<Int>()
   queue.push_back(from)
   while queue.pop_front() is some(position) {
     for next in cells[position].neighbors {
-      if distances.has(next) { continue }
+      if distances.has(next) or sea.has(next) { continue }
       distances[next] = distances[position] + 1
       queue.push_back(next)
     }
@@ -102,4 +104,29 @@ pub fn model_cell_on_left(cells: [ModelCell], from: Int, to: Int) -> Int {
 pub fn real_cell(globe: Globe, cell: ModelCell) -> Cell {
   (face, apex, west, east) = cell.spots[0]
   Spot { face, apex, west, east }.cell(globe)
+}
+
+pub type CoastSize = Int where 1 <= it <= 4
+pub type Tenths = Int where 0 <= it <= 7
+
+// A small globe with a random sea. At about five tenths, the land breaks up into islands.
+pub data Coasts { size: CoastSize, flooded: Tenths, seed: u64 }
+
+// Returns positions in the list of cells.
+pub fn model_sea(coasts: Coasts) -> Set<Int> {
+  var rng = random.new(coasts.seed), sea = Set<Int>()
+  for position in 0..10 * coasts.size * coasts.size + 2 {
+    if rng.below(10) < coasts.flooded { _ = sea.add(position) }
+  }
+
+  sea
+}
+
+pub fn real_world(globe: Globe, cells: [ModelCell], sea: Set<Int>) -> World {
+  var world = World(globe)
+  for position in sea {
+    world.flood(globe.address(real_cell(globe, cells[position])))
+  }
+
+  world
 }
