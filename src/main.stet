@@ -3,12 +3,10 @@ import cli
 import io
 import system
 import unicode
-import ./distances
 import ./faces { Face, Spot }
 import ./flat_map
 import ./globe { Cell, Globe, GlobeSize }
 import ./lattice { Heading, StepCount }
-import ./rings
 import ./routes { Routes }
 import ./sea_file { NotAnAddress }
 import ./starts
@@ -30,8 +28,8 @@ type Command =
   | address(face: Face, apex: Int, west: Int, east: Int)  // find the cell at a spot on a face
   | walk(cell: Int, heading: Heading, steps: StepCount, Walk)  // walk straight on, across seams
   | distance(from: Int, to: Int, Sea)  // count the fewest steps between two cells
-  | path(from: Int, to: Int)  // list the cells and headings of a shortest path
-  | ring(cell: Int, steps: StepCount)  // list the cells that are exactly so many steps away
+  | path(from: Int, to: Int, Sea)  // list the cells and headings of a shortest path
+  | ring(cell: Int, steps: StepCount, Sea)  // list the cells that are exactly so many steps away
   | starts(cells: Players, Starts)  // check how evenly the players' starting cells are spaced
   | map  // print the globe unfolded, with labels on the edges that join
 
@@ -188,18 +186,24 @@ fn print_distance(world: World, from: Cell, to: Cell, add: Output) -> u8 {
   0
 }
 
-fn print_path(globe: Globe, from: Cell, to: Cell, add: Output) {
+// Returns the exit code, which is 1 if there's no route.
+fn print_path(world: World, from: Cell, to: Cell, add: Output) -> u8 {
+  globe = world.globe
+  routes = Routes(world, to)
+  if routes.distance(from) is none { return report_no_route(globe, from, to) }
+
   var cell = from
-  while distances.heading_toward(globe, cell, to) is some(heading) {
+  while routes.heading(cell) is some(heading) {
     print_pose(globe, Pose { cell, heading }, add)
     cell = steps.neighbor(globe, cell, heading)
   }
 
   add("{globe.address(cell)}\n")
+  0
 }
 
-fn print_ring(globe: Globe, center: Cell, radius: StepCount, add: Output) {
-  for cell in rings.ring(globe, center, radius) { add("{globe.address(cell)}\n") }
+fn print_ring(world: World, center: Cell, radius: StepCount, add: Output) {
+  for cell in Routes(world, center).ring(radius) { add("{world.globe.address(cell)}\n") }
 }
 
 // Returns the exit code, which is 1 if the starts are uneven.
@@ -256,8 +260,14 @@ fn answer(globe: Globe, command: Command, add: Output) -> u8 {
       world = read_world(globe, options.sea?.path())
       return print_distance(world, land_at(world, from), land_at(world, to), add)
     }
-    :path(from, to) => print_path(globe, cell_at(globe, from), cell_at(globe, to), add)
-    :ring(cell, radius) => print_ring(globe, cell_at(globe, cell), radius, add)
+    :path(from, to, options) => {
+      world = read_world(globe, options.sea?.path())
+      return print_path(world, land_at(world, from), land_at(world, to), add)
+    }
+    :ring(cell, radius, options) => {
+      world = read_world(globe, options.sea?.path())
+      print_ring(world, land_at(world, cell), radius, add)
+    }
     :starts(players, options) => return print_starts(globe, players, options.tolerance, add)
     :map => print_map(globe, add)
   }

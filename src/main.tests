@@ -363,8 +363,30 @@ test "a distance goes around the sea, if there's a way" with scenarios {
 
 test "a question about a cell at sea is refused" with scenarios {
   with_tool(() => {
-    for question in ["distance 4 0", "distance 0 4", "distance 4 4"] {
+    for question in [
+      "distance 4 0", "distance 0 4", "path 4 0", "path 0 4", "path 4 4", "ring 4 0",
+    ] {
       expect run_with_sea("2 {question}", equator) == refused("cell 4 is at sea")
     }
+  })
+}
+
+test "a path goes around the sea, if there's a way" with scenarios {
+  with_tool(() => {
+    expect run_with_sea("2 path 3 7", bridged_equator)
+      == printed("3 ne\n9 e\n17 se\n19 se\n21 se\n23 sw\n24 sw\n16 w\n7")
+    expect run_with_sea("2 path 3 3", equator) == printed("3")
+    expect run_with_sea("2 path 3 7", equator)
+      == CommandResult { exit_code: 1, stderr: "hexglobe: no route over land from 3 to 7\n" }
+  })
+}
+
+test "a ring over land can be further out than the far side of the globe" with scenarios {
+  with_tool(() => {
+    expect run_with_sea("2 ring 3 5", bridged_equator) == printed("22\n23")
+    expect run_with_sea("2 ring 3 8", bridged_equator) == printed("7\n8\n38\n39")
+    expect run_with_sea("2 ring 3 9", bridged_equator) == printed("6")
+    expect run_with_sea("2 ring 3 {each(10, 1 << 32, Int.max_value())}", bridged_equator)
+      == CommandResult {}
   })
 }

@@ -1,7 +1,10 @@
-// Distances over land. Only a world with a sea has to be searched.
+// Distances, paths and rings over land. Only a world with a sea has to be searched.
 import ./distances
 import ./globe { Cell }
+import ./lattice { Heading, StepCount }
+import ./rings
 import ./search { Mark, search }
+import ./steps { exits, neighbor }
 import ./world { World }
 
 // The shortest ways over land between one cell and every other.
@@ -25,4 +28,29 @@ pub fn Routes.distance(self, cell: Cell) -> Int? {
   if not @world.has_sea() { return distances.distance(@world.globe, @center, cell) }
   mark = @marks[@world.globe.address(cell)]
   if mark.is_reached() { Int(mark.steps) } else { none }
+}
+
+// Returns the heading of the first step of a shortest path to the center, or none if there's no
+// step to take. Of equally good headings, it takes the first clockwise from the northeast.
+pub fn Routes.heading(self, cell: Cell) -> Heading? {
+  require @world.globe.has(cell)
+
+  globe = @world.globe
+  if not @world.has_sea() { return distances.heading_toward(globe, cell, @center) }
+  left = try @distance(cell)
+  exits(globe, cell).first_where(heading => @distance(neighbor(globe, cell, heading)) == left - 1)
+}
+
+// Lists the cells that are exactly `radius` steps from the center, in order of address.
+pub fn Routes.ring(self, radius: StepCount) -> List<Cell> {
+  if not @world.has_sea() { return rings.ring(@world.globe, @center, radius) }
+
+  var cells = List<Cell>()
+  for address, mark in @marks {
+    if mark.steps == radius {
+      cells.push(@world.globe.cell(address) else panic("each mark is a cell's"))
+    }
+  }
+
+  cells
 }
