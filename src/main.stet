@@ -46,12 +46,13 @@ data Walk {
 
 data Starts {
   tolerance: StepCount = 0,  // the widest spread that still counts as even
+  sea: cli.File?,            // a file that lists the cells at sea
 }
 
 Options is cli.Cli { size as "SIZE", command as "COMMAND" }
 Sea is cli.Cli { sea as "--sea FILE" }
 Walk is cli.Cli { veer as "--veer", sea as "--sea FILE" }
-Starts is cli.Cli { tolerance as "--tolerance STEPS" }
+Starts is cli.Cli { tolerance as "--tolerance STEPS", sea as "--sea FILE" }
 
 // A question that makes no sense on this globe.
 type BadQuestion { message: Text }
@@ -181,7 +182,7 @@ fn report_no_route(globe: Globe, from: Cell, to: Cell) -> u8 {
 
 // Returns the exit code, which is 1 if there's no route.
 fn print_distance(world: World, from: Cell, to: Cell, add: Output) -> u8 {
-  distance = Routes(world, from).distance(to) else return report_no_route(world.globe, from, to)
+  distance = routes.distance(world, from, to) else return report_no_route(world.globe, from, to)
   add("{distance}\n")
   0
 }
@@ -189,11 +190,11 @@ fn print_distance(world: World, from: Cell, to: Cell, add: Output) -> u8 {
 // Returns the exit code, which is 1 if there's no route.
 fn print_path(world: World, from: Cell, to: Cell, add: Output) -> u8 {
   globe = world.globe
-  routes = Routes(world, to)
-  if routes.distance(from) is none { return report_no_route(globe, from, to) }
+  to_goal = Routes(world, to)
+  if to_goal.distance(from) is none { return report_no_route(globe, from, to) }
 
   var cell = from
-  while routes.heading(cell) is some(heading) {
+  while to_goal.heading(cell) is some(heading) {
     print_pose(globe, Pose { cell, heading }, add)
     cell = steps.neighbor(globe, cell, heading)
   }
@@ -207,19 +208,20 @@ fn print_ring(world: World, center: Cell, radius: StepCount, add: Output) {
 }
 
 // Returns the exit code, which is 1 if the starts are uneven.
-fn print_starts(globe: Globe, players: Players, tolerance: StepCount, add: Output) -> u8 {
+fn print_starts(world: World, players: Players, tolerance: StepCount, add: Output) -> u8 {
   var cells = List<Cell>(), taken = Set<Int>()
   for address in players {
-    cells.push(cell_at(globe, address))
+    cells.push(land_at(world, address))
     if not taken.add(address) {
       fail BadQuestion { message: "two players start on cell {address}" }
     }
   }
 
-  spacing = starts.judge(globe, cells, tolerance)
+  spacing = starts.judge(world, cells, tolerance)
   var rows = List<List<Text>>()
   for player, address in players {
-    rows.push(table_row("cell {address}", spacing.rivals[player]))
+    steps_away = List.filled_by(players.size - 1, rank => spacing.rivals[player].get(rank))
+    rows.push(table_row("cell {address}", steps_away))
   }
 
   rows.push(table_row("spread", spacing.spreads))
@@ -233,9 +235,12 @@ fn print_starts(globe: Globe, players: Players, tolerance: StepCount, add: Outpu
   if spacing.is_even { 0 } else { 1 }
 }
 
-fn table_row(title: Str, numbers: [Int]) -> List<Text> {
+fn table_row(title: Str, numbers: [Int?]) -> List<Text> {
   var row: List<Text> = [title]
-  for number in numbers { row.push("{number}") }
+  for number in numbers {
+    row.push(if number is some(steps) { "{steps}" } else { "-" })
+  }
+
   row
 }
 
@@ -268,7 +273,10 @@ fn answer(globe: Globe, command: Command, add: Output) -> u8 {
       world = read_world(globe, options.sea?.path())
       print_ring(world, land_at(world, cell), radius, add)
     }
-    :starts(players, options) => return print_starts(globe, players, options.tolerance, add)
+    :starts(players, options) => {
+      world = read_world(globe, options.sea?.path())
+      return print_starts(world, players, options.tolerance, add)
+    }
     :map => print_map(globe, add)
   }
 

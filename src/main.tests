@@ -365,6 +365,7 @@ test "a question about a cell at sea is refused" with scenarios {
   with_tool(() => {
     for question in [
       "distance 4 0", "distance 0 4", "path 4 0", "path 0 4", "path 4 4", "ring 4 0",
+      "starts 0 41 4",
     ] {
       expect run_with_sea("2 {question}", equator) == refused("cell 4 is at sea")
     }
@@ -388,5 +389,51 @@ test "a ring over land can be further out than the far side of the globe" with s
     expect run_with_sea("2 ring 3 9", bridged_equator) == printed("6")
     expect run_with_sea("2 ring 3 {each(10, 1 << 32, Int.max_value())}", bridged_equator)
       == CommandResult {}
+  })
+}
+
+test "a player who can reach fewer rivals is uneven at any tolerance" with scenarios {
+  tolerance = each(100, Int.max_value())
+  with_tool(() => {
+    expect run_with_sea("2 starts 2 18 41 --tolerance {tolerance}", equator) == CommandResult {
+      exit_code: 1,
+      stdout: """
+        steps to rivals, nearest first:
+        cell 2   4  -
+        cell 18  4  -
+        cell 41  -  -
+        spread   -  0
+        uneven: a spread is above {tolerance.with_commas()} steps
+
+        """,
+    }
+  })
+}
+
+test "players who are all cut off alike are even" with scenarios {
+  with_tool(() => {
+    expect run_with_sea("2 starts 0 41", equator) == printed("""
+      steps to rivals, nearest first:
+      cell 0   -
+      cell 41  -
+      spread   0
+      even: no spread is above 0 steps
+      """)
+  })
+}
+
+test "a rival who can't be reached is aligned like a number" with scenarios {
+  with_tool(() => {
+    // The sea is the ring around the south pole.
+    moat = run_command("10 ring 1001 1").stdout
+    expect run_with_sea("10 starts 0 1001 10", moat).stdout == """
+      steps to rivals, nearest first:
+      cell 0     10  -
+      cell 1001   -  -
+      cell 10    10  -
+      spread      -  0
+      uneven: a spread is above 0 steps
+
+      """
   })
 }

@@ -30,6 +30,13 @@ pub fn Routes.distance(self, cell: Cell) -> Int? {
   if mark.is_reached() { Int(mark.steps) } else { none }
 }
 
+// The fewest steps over land, or none if there's no way.
+pub fn distance(world: World, from: Cell, to: Cell) -> Int? {
+  require world.is_land(from), world.globe.has(to)
+
+  Routes(world, from).distance(to)
+}
+
 // Returns the heading of the first step of a shortest path to the center, or none if there's no
 // step to take. Of equally good headings, it takes the first clockwise from the northeast.
 pub fn Routes.heading(self, cell: Cell) -> Heading? {

@@ -1,14 +1,15 @@
 // Judges how evenly the players' starting cells are spaced.
-import ./distances { distance }
-import ./globe { Cell, Globe }
+import ./globe { Cell }
 import ./lattice { StepCount }
+import ./routes { Routes, distance }
+import ./world { World }
 
 pub data Spacing {
-  // For each player, the steps to each rival, nearest first.
+  // For each player, the steps to each rival that they can reach, nearest first.
   rivals: List<List<Int>>,
   // How much the players differ in the steps to their nearest rival, their second nearest, and so
-  // on.
-  spreads: List<Int>,
+  // on. It's none if only some of them can reach that many rivals, and 0 if nobody can.
+  spreads: List<Int?>,
   is_even: Bool,
 }
 
@@ -23,37 +24,55 @@ spec fn is_spread(rivals: [List<Int>], rank: Int, steps: Int) -> Bool {
     }
 }
 
-pub fn judge(globe: Globe, starts: [Cell], tolerance: StepCount) -> Spacing {
-  require starts.size >= 2, every start in starts { globe.has(start) }
+pub fn judge(world: World, starts: [Cell], tolerance: StepCount) -> Spacing {
+  require starts.size >= 2, every start in starts { world.is_land(start) }
   claim never panics
   claim result.rivals.size == starts.size
-  claim every player, steps in result.rivals { steps == steps_to_rivals(globe, starts, player) }
+  claim every player, steps in result.rivals { steps == steps_to_rivals(world, starts, player) }
   claim result.spreads.size == starts.size - 1
-  claim every rank, steps in result.spreads { is_spread(result.rivals, rank, steps) }
-  claim result.is_even == every steps in result.spreads { steps <= tolerance }
-  claim result.is_even == every rank in 0..starts.size - 1 {
-    every a in result.rivals {
-      every b in result.rivals { a[rank] - b[rank] <= tolerance }
+  claim every rank, spread in result.spreads {
+    if every a in result.rivals { rank < a.size } {
+      spread is some(steps) and is_spread(result.rivals, rank, steps)
+    } else if every a in result.rivals { rank >= a.size } {
+      spread == 0
+    } else {
+      spread is none
     }
   }
 
-  rivals = List.filled_by(starts.size, player => steps_to_rivals(globe, starts, player))
-  spreads = List.filled_by(starts.size - 1, rank => spread(rivals, rank))
-  is_even = spreads.all(steps => steps <= tolerance)
+  claim result.is_even
+    == every spread in result.spreads { spread is some(steps) and steps <= tolerance }
+
+  claim result.is_even == every a in result.rivals {
+    every b in result.rivals {
+      a.size == b.size and every rank in 0..a.size { a[rank] - b[rank] <= tolerance }
+    }
+  }
+
+  rivals = List.filled_by(starts.size, player => steps_to_rivals(world, starts, player))
+  spreads = List.filled_by(starts.size - 1, rank => {
+    if rivals.all(steps => rank < steps.size) { return some(spread(rivals, rank)) }
+    if rivals.any(steps => rank < steps.size) { none } else { some(0) }
+  })
+
+  is_even = spreads.all(spread => spread is some(steps) and steps <= tolerance)
   Spacing { rivals, spreads, is_even }
 }
 
-fn steps_to_rivals(globe: Globe, starts: [Cell], player: Size) -> List<Int> {
-  require player < starts.size, every start in starts { globe.has(start) }
-  claim result.size == starts.size - 1 and result.is_sorted()
+fn steps_to_rivals(world: World, starts: [Cell], player: Size) -> List<Int> {
+  require player < starts.size, every start in starts { world.is_land(start) }
+  claim result.size <= starts.size - 1 and result.is_sorted()
   claim every steps in result { steps >= 0 }
   claim is_permutation(
     result,
-    (starts[..player] + starts[player + 1..]).map(rival => distance(globe, starts[player], rival)),
+    (starts[..player] + starts[player + 1..]).filter_map(
+      rival => distance(world, starts[player], rival)
+    ),
   )
 
+  from_player = Routes(world, starts[player])
   others = starts[..player] + starts[player + 1..]
-  others.map(rival => distance(globe, starts[player], rival)).sorted()
+  others.filter_map(rival => from_player.distance(rival)).sorted()
 }
 
 fn spread(rivals: [List<Int>], rank: Size) -> Int {
@@ -75,77 +94,105 @@ fn spread(rivals: [List<Int>], rank: Size) -> Int {
 
 // If starts are called even, nobody has a rival on their doorstep while another player has room.
 pub proof fn nobody_is_crowded_alone(
-  globe: Globe,
+  world: World,
   starts: [Cell],
   tolerance: StepCount,
   crowded: Size,
   rival: Size,
   other: Size,
 ) {
-  require starts.size >= 2, every start in starts { globe.has(start) }
+  require starts.size >= 2, every start in starts { world.is_land(start) }
   require crowded < starts.size, rival < starts.size, other < starts.size, rival != crowded
-  claim if judge(globe, starts, tolerance).is_even {
+  claim if judge(world, starts, tolerance).is_even
+      and distance(world, starts[crowded], starts[rival]) is some(steps) {
     any i in 0..starts.size {
-      i != other
-        and distance(globe, starts[other], starts[i])
-          <= distance(globe, starts[crowded], starts[rival]) + tolerance
+      i != other and is_within_reach(world, starts[other], starts[i], steps + tolerance)
     }
   }
 
-  nearest_rival_is_first(globe, starts, crowded)
-  nearest_rival_is_first(globe, starts, other)
+  nearest_rival_is_first(world, starts, crowded)
+  nearest_rival_is_first(world, starts, other)
 }
 
 // Nor is anybody squeezed further out: however many rivals one player has within some reach, every
 // other player has as many within that reach plus the tolerance.
 pub proof fn nobody_is_outnumbered_alone(
-  globe: Globe,
+  world: World,
   starts: [Cell],
   tolerance: StepCount,
   crowded: Size,
   other: Size,
   reach: Int,
 ) {
-  require starts.size >= 2, every start in starts { globe.has(start) }
+  require starts.size >= 2, every start in starts { world.is_land(start) }
   require crowded < starts.size, other < starts.size
-  claim if judge(globe, starts, tolerance).is_even {
-    rivals_within(globe, starts, crowded, reach)
-      <= rivals_within(globe, starts, other, reach + tolerance)
+  claim if judge(world, starts, tolerance).is_even {
+    rivals_within(world, starts, crowded, reach)
+      <= rivals_within(world, starts, other, reach + tolerance)
   }
 
-  if judge(globe, starts, tolerance).is_even {
-    a = steps_to_rivals(globe, starts, crowded)
-    b = steps_to_rivals(globe, starts, other)
+  if judge(world, starts, tolerance).is_even {
+    a = steps_to_rivals(world, starts, crowded)
+    b = steps_to_rivals(world, starts, other)
     prove every rank in 0..a.size { b[rank] - a[rank] <= tolerance }
     prove a.count(steps => steps <= reach) <= b.count(steps => steps <= reach + tolerance)
-    prove a.count(steps => steps <= reach) == rivals_within(globe, starts, crowded, reach)
+    prove a.count(steps => steps <= reach) == rivals_within(world, starts, crowded, reach)
     prove b.count(steps => steps <= reach + tolerance)
-      == rivals_within(globe, starts, other, reach + tolerance)
+      == rivals_within(world, starts, other, reach + tolerance)
   }
 }
 
-spec fn rivals_within(globe: Globe, starts: [Cell], player: Size, reach: Int) -> Int {
-  require player < starts.size, every start in starts { globe.has(start) }
+spec fn is_within_reach(world: World, from: Cell, to: Cell, reach: Int) -> Bool {
+  require world.is_land(from), world.is_land(to)
 
-  others = starts[..player] + starts[player + 1..]
-  others.count(rival => distance(globe, starts[player], rival) <= reach)
+  distance(world, from, to) is some(steps) and steps <= reach
 }
 
-proof fn nearest_rival_is_first(globe: Globe, starts: [Cell], player: Size) {
-  require starts.size >= 2, player < starts.size, every start in starts { globe.has(start) }
+spec fn rivals_within(world: World, starts: [Cell], player: Size, reach: Int) -> Int {
+  require player < starts.size, every start in starts { world.is_land(start) }
+
+  others = starts[..player] + starts[player + 1..]
+  others.count(rival => is_within_reach(world, starts[player], rival, reach))
+}
+
+// Nor is anybody cut off from more of their rivals than another player is.
+pub proof fn nobody_is_stranded_alone(
+  world: World,
+  starts: [Cell],
+  tolerance: StepCount,
+  player: Size,
+  other: Size,
+) {
+  require starts.size >= 2, every start in starts { world.is_land(start) }
+  require player < starts.size, other < starts.size
+  claim if judge(world, starts, tolerance).is_even {
+    rivals_reached(world, starts, player) == rivals_reached(world, starts, other)
+  }
+}
+
+spec fn rivals_reached(world: World, starts: [Cell], player: Size) -> Int {
+  require player < starts.size, every start in starts { world.is_land(start) }
+
+  others = starts[..player] + starts[player + 1..]
+  others.count(rival => distance(world, starts[player], rival) is not none)
+}
+
+proof fn nearest_rival_is_first(world: World, starts: [Cell], player: Size) {
+  require starts.size >= 2, player < starts.size, every start in starts { world.is_land(start) }
   claim every i in 0..starts.size {
-    if i != player {
-      steps_to_rivals(globe, starts, player)[0] <= distance(globe, starts[player], starts[i])
+    if i != player and distance(world, starts[player], starts[i]) is some(steps) {
+      steps_to_rivals(world, starts, player).first() is some(least) and least <= steps
     }
   }
 
-  claim any i in 0..starts.size {
-    i != player
-      and steps_to_rivals(globe, starts, player)[0] == distance(globe, starts[player], starts[i])
+  claim if steps_to_rivals(world, starts, player).first() is some(least) {
+    any i in 0..starts.size {
+      i != player and distance(world, starts[player], starts[i]) == least
+    }
   }
 
   others = starts[..player] + starts[player + 1..]
-  unsorted = others.map(rival => distance(globe, starts[player], rival))
-  sorted = steps_to_rivals(globe, starts, player)
+  unsorted = others.filter_map(rival => distance(world, starts[player], rival))
+  sorted = steps_to_rivals(world, starts, player)
   prove every steps in unsorted { sorted.has(steps) and sorted[0] <= steps }
 }

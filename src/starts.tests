@@ -1,4 +1,5 @@
-import ./model { model_cells, model_distances, real_cell }
+import ./globe { Globe }
+import ./model { Coasts, model_cells, model_distances, model_sea, real_cell, real_world }
 import ./steps
 
 type Tolerance = Int where 0 <= it <= 3
@@ -12,7 +13,7 @@ fn cells_at(globe: Globe, addresses: [Int]) -> List<Cell> {
 
 test "the twelve pentagons are evenly spaced" {
   globe = Globe { size: each(1, 4, 1_000_000) }
-  spacing = judge(globe, steps.pentagons(globe), 0)
+  spacing = judge(World(globe), steps.pentagons(globe), 0)
   expect spacing.is_even
   expect spacing.rivals[0] == [1, 1, 1, 1, 1, 2, 2, 2, 2, 2, 3].map(edges => edges * globe.size)
 }
@@ -20,9 +21,9 @@ test "the twelve pentagons are evenly spaced" {
 test "a player between two others is squeezed, though all have equally near rivals" {
   globe = Globe { size: 3 }
   starts = cells_at(globe, [0, 3, 12])
-  expect judge(globe, starts, 2).spreads == [0, 3]
-  expect not judge(globe, starts, 2).is_even
-  expect judge(globe, starts, 3).is_even
+  expect judge(World(globe), starts, 2).spreads == [some(0), some(3)]
+  expect not judge(World(globe), starts, 2).is_even
+  expect judge(World(globe), starts, 3).is_even
 }
 
 test "the verdict matches a search of the model" (
@@ -42,14 +43,44 @@ test "the verdict matches a search of the model" (
     steps
   })
 
-  spacing = judge(globe, positions.map(i => real_cell(globe, model[i])), tolerance)
+  spacing = judge(World(globe), positions.map(i => real_cell(globe, model[i])), tolerance)
   expect spacing.rivals == expected
   expect spacing.spreads == List.filled_by(positions.size - 1, rank => {
     column = expected.map(steps => steps[rank]).sorted()
-    column[column.size - 1] - column[0]
+    some(column[column.size - 1] - column[0])
   })
 
   expect spacing.is_even == expected.all(a => expected.all(b => every i in 0..a.size {
     (a[i] - b[i]).abs() <= tolerance
   }))
+}
+
+test "the verdict over land matches a search of the model" (
+  coasts: Coasts,
+  picks: [u8; 5],
+  tolerance: Tolerance,
+) {
+  globe = Globe { size: coasts.size }
+  model = model_cells(globe.size)
+  sea = model_sea(coasts)
+  land = List.filled_by(model.size, position => position).filter(position => not sea.has(position))
+  if land.is_empty() { return }
+  positions = picks.map(pick => land[Int(pick) % land.size])
+  expected = positions.map(from => {
+    steps_away = model_distances(model, from, sea)
+    var steps = positions.filter_map(to => steps_away.get(to)).sorted()
+    _ = steps.remove(0)  // This is the player's own start.
+    steps
+  })
+
+  spreads = List.filled_by(positions.size - 1, rank => {
+    column = expected.filter_map(steps => steps.get(rank)).sorted()
+    if column.is_empty() { return some(0) }
+    if column.size == positions.size { some(column[column.size - 1] - column[0]) } else { none }
+  })
+
+  starts = positions.map(i => real_cell(globe, model[i]))
+  is_even = spreads.all(spread => spread is some(steps) and steps <= tolerance)
+  expect judge(real_world(globe, model, sea), starts, tolerance)
+    == Spacing { rivals: expected, spreads, is_even }
 }
