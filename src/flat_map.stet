@@ -7,11 +7,14 @@ import ./globe { Cell, Globe, Strip }
 import ./lattice { Heading, Point }
 import ./seams { cell_at, strip_to_east }
 import ./steps { is_pentagon }
+import ./world { World }
 
 pub const legend = """
   Edges with the same letter join. North is up. A star marks a pentagon.
   Brackets mark a repeat of a cell. Read its headings from where it has none.
   """
+
+pub const sea_legend = "A ~ marks a cell that's at sea."
 
 // These are by the strip to the east of the cut.
 const northern_labels: [Str; 5] = ["A", "B", "C", "D", "E"]
@@ -21,31 +24,33 @@ const southern_labels: [Str; 5] = ["F", "G", "H", "I", "J"]
 const end_label = "K"
 
 // Passes the map to `add` a piece at a time, since even one line can be too long to hold.
-pub fn draw<E>(globe: Globe, add: fn([u8]) fails E) {
-  for row in 0..=3 * globe.size {
-    draw_cells(globe, row, add)
-    if row < 3 * globe.size { draw_edges_below(globe, row, add) }
+pub fn draw<E>(world: World, add: fn([u8]) fails E) {
+  for row in 0..=3 * world.globe.size {
+    draw_cells(world, row, add)
+    if row < 3 * world.globe.size { draw_edges_below(world, row, add) }
   }
 }
 
-fn draw_cells<E>(globe: Globe, row: Int, add: fn([u8]) fails E) {
+fn draw_cells<E>(world: World, row: Int, add: fn([u8]) fails E) {
+  globe = world.globe
   is_fold = row == globe.size or row == 2 * globe.size
   var pen = Pen {}
   for_each_point(globe, row, (strip, at) => {
     if is_drawn_by_next_strip(globe, strip, at) { return }
-    name = cell_name(globe, strip, at)
+    name = cell_name(world, strip, at)
     gap = if is_fold and pen.column > 0 { "-" } else { " " }
-    pen.write(name, column_of(globe, strip, at) - (name.size - 1) / 2, gap, add)
+    pen.write(name, column_of(world, strip, at) - (name.size - 1) / 2, gap, add)
   })
 
   add("\n")
 }
 
-fn draw_edges_below<E>(globe: Globe, row: Int, add: fn([u8]) fails E) {
-  slant = cell_width(globe) / 4
+fn draw_edges_below<E>(world: World, row: Int, add: fn([u8]) fails E) {
+  globe = world.globe
+  slant = cell_width(world) / 4
   var pen = Pen {}
   for_each_point(globe, row, (strip, at) => {
-    column = column_of(globe, strip, at)
+    column = column_of(world, strip, at)
     if southwest_edge(globe, strip, at) is some(mark) { pen.write(mark, column - slant, " ", add) }
     if southeast_edge(globe, strip, at) is some(mark) { pen.write(mark, column + slant, " ", add) }
   })
@@ -66,11 +71,12 @@ fn is_drawn_by_next_strip(globe: Globe, strip: Strip, at: Point) -> Bool {
   strip < 4 and at.y == 0 and at.x >= globe.size
 }
 
-fn cell_name(globe: Globe, strip: Strip, at: Point) -> Text {
-  cell = cell_at(globe, strip, at)
-  address = globe.address(cell)
-  if cell.strip != strip { return "({address})" }
-  if is_pentagon(globe, cell) { "{address}*" } else { "{address}" }
+fn cell_name(world: World, strip: Strip, at: Point) -> Text {
+  cell = cell_at(world.globe, strip, at)
+  address = world.globe.address(cell)
+  wave = if world.is_sea(address) { "~" } else { "" }
+  if cell.strip != strip { return "({address}{wave})" }
+  if is_pentagon(world.globe, cell) { "{address}{wave}*" } else { "{address}{wave}" }
 }
 
 // The mark for the step to the southwest of a point, if that runs along a face's edge.
@@ -94,13 +100,15 @@ fn southeast_edge(globe: Globe, strip: Strip, at: Point) -> Str? {
   if strip == 0 { end_label } else { "\\" }
 }
 
-// There's room for the longest address, its brackets and a space. It's even, since each row is
-// shifted by half a cell.
-fn cell_width(globe: Globe) -> Int { ("{globe.cell_count() - 1}".size + 3).round_up(2) }
+// There's room for the longest address, its brackets and a space, and for a ~ if there's any sea.
+// It's even, since each row is shifted by half a cell.
+fn cell_width(world: World) -> Int {
+  ("{world.globe.cell_count() - 1}".size + 3 + Int(world.has_sea())).round_up(2)
+}
 
-fn column_of(globe: Globe, strip: Strip, at: Point) -> Int {
-  half_cells = (2 * strip + 1) * globe.size + at.x - at.y + 1
-  half_cells * (cell_width(globe) / 2)
+fn column_of(world: World, strip: Strip, at: Point) -> Int {
+  half_cells = (2 * strip + 1) * world.globe.size + at.x - at.y + 1
+  half_cells * (cell_width(world) / 2)
 }
 
 // How far along a line the drawing has got.

@@ -9,6 +9,18 @@ data Word { text: Text, middle: Int }
 // Sizes whose addresses have two, three and four digits.
 const sizes = [1, 2, 3, 4, 10]
 
+// Tries each size with no sea, with every third cell at sea, and with nothing but sea.
+fn each_world() -> World {
+  var world = World(Globe { size: each(sizes) })
+  if each(none, some(3), some(1)) is some(period) {
+    for address in 0..world.globe.cell_count() {
+      if address % period == 0 { world.flood(address) }
+    }
+  }
+
+  world
+}
+
 fn words_in(line: Str) -> List<Word> {
   var words = List<Word>(), at = 0
   for text in line.replace("-", " ").split(' ') {
@@ -19,19 +31,19 @@ fn words_in(line: Str) -> List<Word> {
   words
 }
 
-fn map_text(globe: Globe) -> Text {
+fn map_text(world: World) -> Text {
   var bytes = List<u8>()
-  draw(globe, piece => bytes.extend(piece))
+  draw(world, piece => bytes.extend(piece))
   bytes.into_text() else panic("a map is text")
 }
 
 // Even lines hold cells, and odd lines hold the marks of edges.
-fn read_map(globe: Globe) -> List<List<Word>> {
-  map_text(globe).lines().map(line => words_in(line))
+fn read_map(world: World) -> List<List<Word>> {
+  map_text(world).lines().map(line => words_in(line))
 }
 
 fn Word.address(self) -> Int {
-  @text.trim_chars(ascii_set("()*")).to_int() else panic("not a cell")
+  @text.trim_chars(ascii_set("()*~")).to_int() else panic("not a cell")
 }
 
 fn Word.cell(self, globe: Globe) -> Cell { globe.cell(@address()) else panic("no such cell") }
@@ -43,8 +55,9 @@ fn nearest(line: [Word], column: Int) -> Word {
 }
 
 test "each cell is shown once without brackets, with a star if it's a pentagon" {
-  globe = Globe { size: each(sizes) }
-  lines = read_map(globe)
+  world = each_world()
+  globe = world.globe
+  lines = read_map(world)
   var shown = List<Int>()
   for i in 0..lines.size by 2 {
     for word in lines[i].filter(word => not word.is_repeat()) {
@@ -56,15 +69,27 @@ test "each cell is shown once without brackets, with a star if it's a pentagon" 
   expect shown.sorted() == List.filled_by(globe.cell_count(), address => address)
 }
 
+test "a sea cell has a ~ straight after its address, wherever it's drawn" {
+  world = each_world()
+  lines = read_map(world)
+  for i in 0..lines.size by 2 {
+    for word in lines[i] {
+      name = if world.is_sea(word.address()) { "{word.address()}~" } else { "{word.address()}" }
+      expect word.text == name or word.text == "{name}*" or word.text == "({name})"
+    }
+  }
+}
+
 test "a cell's neighbors are drawn where their headings point" {
-  globe = Globe { size: each(sizes) }
-  lines = read_map(globe)
+  world = each_world()
+  globe = world.globe
+  lines = read_map(world)
   var neighbors_seen = 0
   for i in 0..lines.size by 2 {
     for word in lines[i].filter(word => not word.is_repeat()) {
       for heading in steps.exits(globe, word.cell(globe)) {
         line = lines.get(i + 2 * (heading.dx + heading.dy)) else continue
-        column = word.middle + (heading.dx - heading.dy) * cell_width(globe) / 2
+        column = word.middle + (heading.dx - heading.dy) * cell_width(world) / 2
         beside = line.first_where(other => other.middle == column) else continue
 
         // Near the tip of a gap, the cell that's next on the page is across the gap.
@@ -79,8 +104,9 @@ test "a cell's neighbors are drawn where their headings point" {
 }
 
 test "each of the eleven labels is on two edges, which have the same cells" {
-  globe = Globe { size: each(sizes) }
-  lines = read_map(globe)
+  world = each_world()
+  globe = world.globe
+  lines = read_map(world)
   var counts = Map<(Text, Int, Int), Int>(), labels = Set<Text>()
   for i in 1..lines.size by 2 {
     for mark in lines[i] {
@@ -104,8 +130,9 @@ fn is_along_edge(globe: Globe, from: Cell, to: Cell) -> Bool {
 }
 
 test "every edge of a face is traced, midway between its cells, and nothing else is" {
-  globe = Globe { size: each(sizes) }
-  lines = read_map(globe)
+  world = each_world()
+  globe = world.globe
+  lines = read_map(world)
   var traced = Set<(Int, Int)>()
   for i in 1..lines.size by 2 {
     for mark in lines[i] {
@@ -119,7 +146,7 @@ test "every edge of a face is traced, midway between its cells, and nothing else
 
   // Twenty of the thirty edges slope, and the other ten lie along two lines of the map.
   expect traced.size == 20 * globe.size
-  for i, line in map_text(globe).lines() {
+  for i, line in map_text(world).lines() {
     is_level_edge = i == 2 * globe.size or i == 4 * globe.size
     expect if is_level_edge { not line.trim_start().has(' ') } else { not line.has('-') }
   }
@@ -129,7 +156,7 @@ type SeenEnough {}
 
 test "a huge map comes in small pieces, even where it's blank" {
   var bytes_seen = 0
-  draw(Globe { size: 1_000_000 }, piece => {
+  draw(World(Globe { size: 1_000_000 }), piece => {
     expect piece.size <= 65_536
     bytes_seen += piece.size
     if bytes_seen > 30_000_000 { fail SeenEnough {} }

@@ -31,7 +31,7 @@ type Command =
   | path(from: Int, to: Int, Sea)  // list the cells and headings of a shortest path
   | ring(cell: Int, steps: StepCount, Sea)  // list the cells that are exactly so many steps away
   | starts(cells: Players, Starts)  // check how evenly the players' starting cells are spaced
-  | map  // print the globe unfolded, with labels on the edges that join
+  | map(Sea)  // print the globe unfolded, with labels on the edges that join
 
 type Players = List<Int> where it.size >= 2, "must list two cells or more"
 
@@ -244,9 +244,10 @@ fn table_row(title: Str, numbers: [Int?]) -> List<Text> {
   row
 }
 
-fn print_map(globe: Globe, add: Output) {
-  flat_map.draw(globe, add)
+fn print_map(world: World, add: Output) {
+  flat_map.draw(world, add)
   add("\n{flat_map.legend}\n")
+  if world.has_sea() { add("{flat_map.sea_legend}\n") }
 }
 
 fn answer(globe: Globe, command: Command, add: Output) -> u8 {
@@ -277,7 +278,7 @@ fn answer(globe: Globe, command: Command, add: Output) -> u8 {
       world = read_world(globe, options.sea?.path())
       return print_starts(world, players, options.tolerance, add)
     }
-    :map => print_map(globe, add)
+    :map(options) => print_map(read_world(globe, options.sea?.path()), add)
   }
 
   0

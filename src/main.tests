@@ -437,3 +437,31 @@ test "a rival who can't be reached is aligned like a number" with scenarios {
       """
   })
 }
+
+test "the map marks the sea, and its key explains the mark" with scenarios {
+  with_tool(() => {
+    expect run_with_sea("1 map", "1 4 11") == printed("""
+            0*   (0)   (0)   (0)   (0)
+           A B   B C   C D   D E   E A
+        1~*----3*----5*----7*----9*---(1~)
+          K   / \\   / \\   / \\   / \\   / K
+            2*---4~*----6*----8*---10*---(2)
+             F   G G   H H   I I   J J   F
+              11~* (11~) (11~) (11~) (11~)
+
+      Edges with the same letter join. North is up. A star marks a pentagon.
+      Brackets mark a repeat of a cell. Read its headings from where it has none.
+      A ~ marks a cell that's at sea.
+      """)
+  })
+}
+
+test "an empty sea changes no answer" with scenarios {
+  questions = ["distance 5 140", "path 5 140", "ring 5 7", "walk 2 ne 9", "starts 0 3 12", "map"]
+  with_tool(() => {
+    for question in questions {
+      expect run_with_sea("4 {question}", "") == run_command("4 {question}")
+      expect run_with_sea("4 {question}", "\n# 5\n") == run_command("4 {question}")
+    }
+  })
+}
