@@ -9,6 +9,7 @@ import ./globe { Cell, Globe, GlobeSize }
 import ./lattice { Heading, StepCount }
 import ./routes { Routes }
 import ./sea_file { NotAnAddress }
+import ./shares { CellCount }
 import ./starts
 import ./steps { Pose }
 import ./walks { Side }
@@ -31,6 +32,7 @@ type Command =
   | path(from: Int, to: Int, Sea)  // list the cells and headings of a shortest path
   | ring(cell: Int, steps: StepCount, Sea)  // list the cells that are exactly so many steps away
   | starts(cells: Players, Starts)  // check how evenly the players' starting cells are spaced
+  | land(cells: Players, Land)  // count the land that is nearest to each player
   | map(Sea)  // print the globe unfolded, with labels on the edges that join
 
 type Players = List<Int> where it.size >= 2, "must list two cells or more"
@@ -49,10 +51,16 @@ data Starts {
   sea: cli.File?,            // a file that lists the cells at sea
 }
 
+data Land {
+  tolerance: CellCount = 0,  // the widest spread that still counts as even
+  sea: cli.File?,            // a file that lists the cells at sea
+}
+
 Options is cli.Cli { size as "SIZE", command as "COMMAND" }
 Sea is cli.Cli { sea as "--sea FILE" }
 Walk is cli.Cli { veer as "--veer", sea as "--sea FILE" }
 Starts is cli.Cli { tolerance as "--tolerance STEPS", sea as "--sea FILE" }
+Land is cli.Cli { tolerance as "--tolerance CELLS", sea as "--sea FILE" }
 
 // A question that makes no sense on this globe.
 type BadQuestion { message: Text }
@@ -207,8 +215,7 @@ fn print_ring(world: World, center: Cell, radius: StepCount, add: Output) {
   for cell in Routes(world, center).ring(radius) { add("{world.globe.address(cell)}\n") }
 }
 
-// Returns the exit code, which is 1 if the starts are uneven.
-fn print_starts(world: World, players: Players, tolerance: StepCount, add: Output) -> u8 {
+fn starting_cells(world: World, players: Players) -> List<Cell> {
   var cells = List<Cell>(), taken = Set<Int>()
   for address in players {
     cells.push(land_at(world, address))
@@ -217,7 +224,12 @@ fn print_starts(world: World, players: Players, tolerance: StepCount, add: Outpu
     }
   }
 
-  spacing = starts.judge(world, cells, tolerance)
+  cells
+}
+
+// Returns the exit code, which is 1 if the starts are uneven.
+fn print_starts(world: World, players: Players, tolerance: StepCount, add: Output) -> u8 {
+  spacing = starts.judge(world, starting_cells(world, players), tolerance)
   var rows = List<List<Text>>()
   for player, address in players {
     steps_away = List.filled_by(players.size - 1, rank => spacing.rivals[player].get(rank))
@@ -242,6 +254,21 @@ fn table_row(title: Str, numbers: [Int?]) -> List<Text> {
   }
 
   row
+}
+
+// Returns the exit code, which is 1 if the shares are uneven.
+fn print_land(world: World, players: Players, tolerance: CellCount, add: Output) -> u8 {
+  land = shares.divide(world, starting_cells(world, players))
+  for player, address in players { add("cell {address}: {land.by_player[player]}\n") }
+
+  add("shared: {land.shared}\n")
+  add("unreached: {land.unreached}\n")
+  add("sea: {land.sea}\n")
+  add("spread: {land.spread()}\n")
+  is_even = land.is_even(tolerance)
+  verdict = if is_even { "even: the spread is not" } else { "uneven: the spread is" }
+  add("{verdict} above {tolerance.with_noun("cell", "cells")}\n")
+  if is_even { 0 } else { 1 }
 }
 
 fn print_map(world: World, add: Output) {
@@ -277,6 +304,10 @@ fn answer(globe: Globe, command: Command, add: Output) -> u8 {
     :starts(players, options) => {
       world = read_world(globe, options.sea?.path())
       return print_starts(world, players, options.tolerance, add)
+    }
+    :land(players, options) => {
+      check_size(globe, "land")
+      return print_land(read_world(globe, options.sea?.path()), players, options.tolerance, add)
     }
     :map(options) => print_map(read_world(globe, options.sea?.path()), add)
   }

@@ -365,7 +365,7 @@ test "a question about a cell at sea is refused" with scenarios {
   with_tool(() => {
     for question in [
       "distance 4 0", "distance 0 4", "path 4 0", "path 0 4", "path 4 4", "ring 4 0",
-      "starts 0 41 4",
+      "starts 0 41 4", "land 0 4",
     ] {
       expect run_with_sea("2 {question}", equator) == refused("cell 4 is at sea")
     }
@@ -457,11 +457,81 @@ test "the map marks the sea, and its key explains the mark" with scenarios {
 }
 
 test "an empty sea changes no answer" with scenarios {
-  questions = ["distance 5 140", "path 5 140", "ring 5 7", "walk 2 ne 9", "starts 0 3 12", "map"]
+  questions = [
+    "distance 5 140", "path 5 140", "ring 5 7", "walk 2 ne 9", "starts 0 3 12", "land 0 3 12",
+    "map",
+  ]
   with_tool(() => {
     for question in questions {
       expect run_with_sea("4 {question}", "") == run_command("4 {question}")
       expect run_with_sea("4 {question}", "\n# 5\n") == run_command("4 {question}")
     }
+  })
+}
+
+test "starts that are even can have very different shares of the land" with scenarios {
+  with_tool(() => {
+    expect run_command("8 starts 449 520").exit_code == 0
+    expect run_command("8 land 449 520") == CommandResult {
+      exit_code: 1,
+      stdout: """
+        cell 449: 312
+        cell 520: 81
+        shared: 249
+        unreached: 0
+        sea: 0
+        spread: 231
+        uneven: the spread is above 0 cells
+
+        """,
+    }
+  })
+}
+
+test "shares are judged against the tolerance" with scenarios {
+  report = """
+    cell 623: 177
+    cell 384: 98
+    cell 354: 151
+    cell 453: 148
+    shared: 68
+    unreached: 0
+    sea: 0
+    spread: 79
+    """
+  with_tool(() => {
+    expect run_command("8 land 623 384 354 453 --tolerance 79")
+      == printed("{report}\neven: the spread is not above 79 cells")
+    expect run_command("8 land 623 384 354 453 --tolerance 78")
+      == CommandResult { exit_code: 1, stdout: "{report}\nuneven: the spread is above 78 cells\n" }
+  })
+}
+
+test "land that's cut off, and the sea, are in nobody's share" with scenarios {
+  with_tool(() => {
+    expect run_with_sea("2 land 18 2 0 --tolerance 1", equator) == CommandResult {
+      exit_code: 1,
+      stdout: """
+        cell 18: 3
+        cell 2: 3
+        cell 0: 5
+        shared: 5
+        unreached: 16
+        sea: 10
+        spread: 2
+        uneven: the spread is above 1 cell
+
+        """,
+    }
+  })
+}
+
+test "land takes players as starts does, up to size 1,000" with scenarios {
+  with_tool(() => {
+    expect run_command("3 land 5") == refused("CELLS: must list two cells or more (see --help)")
+    expect run_command("3 land 5 9 5") == refused("two players start on cell 5")
+    expect run_command("3 land 5 92") == refused("there's no cell 92: addresses run from 0 to 91")
+    expect run_command("3 land 5 9 --tolerance -1").exit_code == 2
+    expect run_command("1001 land 5 9") == refused("land only works up to size 1000")
   })
 }

@@ -17,7 +17,7 @@ pub type Routes {
 pub fn Routes.new(world: World, center: Cell) -> Routes {
   require world.is_land(center)
 
-  marks = if world.has_sea() { search(world, world.globe.address(center)) } else { [] }
+  marks = if world.has_sea() { search(world, [world.globe.address(center)]) } else { [] }
   Routes { world, center, marks }
 }
 
