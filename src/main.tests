@@ -320,7 +320,11 @@ test "a walk stops rather than step into the sea" with scenarios {
 }
 
 test "a sea file has addresses, white space and comments" with scenarios {
-  sea = concat(["\u{feff}4 5\t12\r\n\n  # 6 and caf", [0xe9], "\n13#7\n4 4 007\n41 # 8 # 9"])
+  sea = concat([
+    "\u{feff}4 5\t12\r\n\n  # 6 and caf",
+    [0xe9],
+    "\n13#7\n4\u{b}4\u{c}007\n41 # 8 # 9",
+  ])
   with_tool(() => {
     at_sea = List
       .filled_by(42, address => address)

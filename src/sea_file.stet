@@ -8,7 +8,8 @@ pub fn read_line(edit world: World, line: [u8]) {
   require world.globe.size <= max_searched_size
 
   (listed, _) = line.cut('#')
-  for word in listed.words() {
+  spaced = listed.replace("\u{b}", " ")  // `words` doesn't count a vertical tab as white space.
+  for word in spaced.words() {
     if word.to_int() is some(address) and 0 <= address < world.globe.cell_count() {
       world.flood(address)
     } else {
