@@ -1,5 +1,5 @@
 #!/bin/sh
-# Runs the built program, $PROGRAM, on the largest globe.
+# Runs the built program, $PROGRAM, on the largest globe, and on the largest that may have a sea.
 set -eu
 
 expect() {
@@ -37,6 +37,31 @@ expect "$("$PROGRAM" 100000 ring 0 300000)" 100000000001
 # The largest map starts to print, though its first gap alone is 11 GB.
 expect "$("$PROGRAM" $largest map | head -c 1000000 | wc -c)" 1000000
 
+# One sea cell far from the way makes a search of ten million cells agree with the formula.
+echo 10000001 > pole.txt
+expect "$("$PROGRAM" 1000 path 2345678 6012345 --sea pole.txt | cksum)" \
+  "$("$PROGRAM" 1000 path 2345678 6012345 | cksum)"
+expect "$("$PROGRAM" 1000 ring 0 2500 --sea pole.txt | cksum)" \
+  "$("$PROGRAM" 1000 ring 0 2500 | cksum)"
+
+# A ring will do as a sea, even through a pipe. This one is the equator, with 5,000 cells.
+expect "$("$PROGRAM" 1000 ring 0 1500 | "$PROGRAM" 1000 distance 0 10000001 --sea /dev/stdin 2>&1)" \
+  "hexglobe: no route over land from 0 to 10000001"
+
+# Eight players, of whom four are on each side of it.
+"$PROGRAM" 1000 ring 0 1500 > equator.txt
+players="0 1000 2001000 4001000 10000001 1001000 3001000 5001000"
+expect "$("$PROGRAM" 1000 starts $players --tolerance 2000 --sea equator.txt | tail -n 1)" \
+  "even: no spread is above 2,000 steps"
+counts=$("$PROGRAM" 1000 land $players --sea equator.txt | head -n 11)
+expect "$(echo "$counts" | awk '{ total += $NF } END { print total }')" 10000002
+
+# The largest sea leaves only the poles.
+seq 1 10000000 > flood.txt
+expect "$("$PROGRAM" 1000 land 0 10000001 --sea flood.txt | head -n 5 | paste -s -d ' ')" \
+  "cell 0: 1 cell 10000001: 1 shared: 0 unreached: 0 sea: 10000000"
+expect "$("$PROGRAM" 1000 map --sea flood.txt | tr -s ' *-' '\n' | grep -cx '[0-9][0-9]*~')" 10000000
+
 # Output that can't be written is an error.
 expect_loss_reported() {
   code=0
@@ -46,13 +71,15 @@ expect_loss_reported() {
 
 if [ -w /dev/full ]; then
   for question in info "neighbors 5" cells "locate 5" "address 1 1 1 1" "distance 2 23" \
-      "path 2 23" "ring 5 1" "walk 2 e 3" "starts 0 91" map; do
+      "path 2 23" "ring 5 1" "walk 2 e 3" "starts 0 91" "land 0 91" map; do
     expect_loss_reported 3 $question
   done
 
   # These would otherwise exit with 1.
   expect_loss_reported 3 starts 0 3 12
   expect_loss_reported 3 walk 2 ne 3
+  expect_loss_reported 3 land 0 3 12
+  expect_loss_reported 1000 walk 0 sw 2000 --veer left --sea equator.txt
 
   # A long answer stops at the loss. These would otherwise take from minutes to thousands of years.
   expect_loss_reported $largest cells
