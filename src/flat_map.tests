@@ -1,7 +1,7 @@
 // These tests read the printed map as a person would, and check it against the globe.
 import ./distances { distance }
 import ./faces
-import ./globe { Cell }
+import ./globe { Cell, max_size }
 import ./steps
 
 data Word { text: Text, middle: Int }
@@ -150,6 +150,11 @@ test "every edge of a face is traced, midway between its cells, and nothing else
     is_level_edge = i == 2 * globe.size or i == 4 * globe.size
     expect if is_level_edge { not line.trim_start().has(' ') } else { not line.has('-') }
   }
+}
+
+test "a cell of the largest globe has a name, whatever its address" {
+  world = World(Globe { size: max_size })
+  expect cell_name(world, 0, world.globe.south_pole().at) == "9223372027261576891*"
 }
 
 type SeenEnough {}

@@ -17,7 +17,9 @@ pub fn World.new(globe: Globe) -> World { World { globe } }
 
 pub fn World.has_sea(self) -> Bool { not @flooded.is_empty() }
 
-pub fn World.is_sea(self, address: Size) -> Bool { address < @flooded.size and @flooded[address] }
+pub fn World.is_sea(self, address: Int) -> Bool {
+  0 <= address < @flooded.size and @flooded[address]
+}
 
 pub fn World.is_land(self, cell: Cell) -> Bool {
   @globe.has(cell) and not (@has_sea() and @is_sea(@globe.address(cell)))
