@@ -13,7 +13,11 @@ pub type World {
     or (@globe.size <= max_searched_size and @flooded.size == @globe.cell_count())
 
 // Returns a world that's all land.
-pub fn World.new(globe: Globe) -> World { World { globe } }
+pub fn World.new(globe: Globe) -> World {
+  claim result.globe == globe and not result.has_sea()
+
+  World { globe }
+}
 
 pub fn World.has_sea(self) -> Bool { not @flooded.is_empty() }
 
@@ -27,6 +31,10 @@ pub fn World.is_land(self, cell: Cell) -> Bool {
 
 pub fn World.flood(edit self, address: Size) {
   require @globe.size <= max_searched_size, address < @globe.cell_count()
+  claim @globe == old @globe
+  claim every other: Int {
+    @is_sea(other) == (other == address or (old self).is_sea(other))
+  }
 
   @flooded.grow_to(@globe.cell_count(), false)
   @flooded[address] = true
