@@ -108,7 +108,7 @@ proof fn step_stays_within(globe: Globe, from: Cell, pose: Pose, d: Int) {
   }
 }
 
-proof fn step_adds_at_most_one(globe: Globe, from: Cell, pose: Pose) {
+pub proof fn step_adds_at_most_one(globe: Globe, from: Cell, pose: Pose) {
   require globe.has(from), can_step(globe, pose)
   claim distance(globe, from, neighbor(globe, pose.cell, pose.heading))
     <= distance(globe, from, pose.cell) + 1
