@@ -123,3 +123,16 @@ pub proof fn a_step_touches(globe: Globe, cell: Cell, heading: Heading) {
   no_two_cells_share_an_address(globe, neighbor(globe, cell, heading))
   prove are_neighbors(globe, cell, neighbor(globe, cell, heading)) by { cases heading }
 }
+
+pub proof fn more_steps_reach_as_far(world: World, from: Int, to: Int, steps: Int, more: Int) {
+  claim if can_reach(world, from, to, steps) and steps <= more { can_reach(world, from, to, more) }
+  decreases steps
+
+  if 0 < steps <= more {
+    prove every via: Int {
+      if can_reach(world, from, via, steps - 1) { can_reach(world, from, via, more - 1) }
+    } by {
+      more_steps_reach_as_far(world, from, via, steps - 1, more - 1)
+    }
+  }
+}
