@@ -145,9 +145,8 @@ pub fn search(world: World, starts: [Size]) -> List<Mark> {
 // Marks the land beside a cell as one step further, and adds what's newly reached to `next`.
 fn step_out(world: World, from: Size, edit marks: List<Mark>, edit next: List<Size>) {
   require world.globe.size <= max_searched_size, marks.size == world.globe.cell_count()
-  require from < marks.size
+  require from < marks.size, next.size <= marks.size
   proved require 0 <= marks[from].steps < marks.size
-  proved require next.size <= marks.count(mark => mark.is_reached())
   claim never panics
   claim terminates
   claim has_stepped_out(world, from, old marks, marks)
@@ -158,7 +157,7 @@ fn step_out(world: World, from: Size, edit marks: List<Mark>, edit next: List<Si
   way = Mark { ..marks[from], steps: marks[from].steps + 1 }
   beside = neighbors(world.globe, from)
   for i, to in beside {
-    invariant marks.size == (old marks).size
+    invariant marks.size == (old marks).size and next.size <= (old next).size + i
     invariant every address, mark in old marks {
       marks[address]
         == if beside[..i].has(address) and not world.is_sea(address) {

@@ -48,6 +48,7 @@ spec fn Shares.counts_up_to(self, world: World, homes: [Size], end: Int) -> Bool
 
 fn addresses_of(world: World, starts: [Cell]) -> List<Size> {
   require world.globe.size <= max_searched_size, every start in starts { world.globe.has(start) }
+  claim never panics
   claim result.size == starts.size
   claim every i, start in starts { result[i] == world.globe.address(start) }
 

@@ -56,12 +56,19 @@ pub fn judge(world: World, starts: [Cell], tolerance: StepCount) -> Spacing {
   })
 
   is_even = spreads.all(spread => spread is some(steps) and steps <= tolerance)
+  prove every a in rivals {
+    every b in rivals {
+      if a.size < b.size { spreads[a.size] is none }
+    }
+  }
+
   Spacing { rivals, spreads, is_even }
 }
 
 fn steps_to_rivals(world: World, starts: [Cell], player: Size) -> List<Int> {
   require player < starts.size, every start in starts { world.is_land(start) }
   claim result.size <= starts.size - 1 and result.is_sorted()
+  claim if not world.has_sea() { result.size == starts.size - 1 }
   claim every steps in result { steps >= 0 }
   claim is_permutation(
     result,
@@ -136,9 +143,8 @@ pub proof fn nobody_is_outnumbered_alone(
     b = steps_to_rivals(world, starts, other)
     prove every rank in 0..a.size { b[rank] - a[rank] <= tolerance }
     prove a.count(steps => steps <= reach) <= b.count(steps => steps <= reach + tolerance)
-    prove a.count(steps => steps <= reach) == rivals_within(world, starts, crowded, reach)
-    prove b.count(steps => steps <= reach + tolerance)
-      == rivals_within(world, starts, other, reach + tolerance)
+    listed_steps_count_the_rivals(world, starts, crowded, reach)
+    listed_steps_count_the_rivals(world, starts, other, reach + tolerance)
   }
 }
 
@@ -168,6 +174,9 @@ pub proof fn nobody_is_stranded_alone(
   claim if judge(world, starts, tolerance).is_even {
     rivals_reached(world, starts, player) == rivals_reached(world, starts, other)
   }
+
+  listed_steps_count_the_rivals(world, starts, player, 0)
+  listed_steps_count_the_rivals(world, starts, other, 0)
 }
 
 spec fn rivals_reached(world: World, starts: [Cell], player: Size) -> Int {
@@ -175,6 +184,29 @@ spec fn rivals_reached(world: World, starts: [Cell], player: Size) -> Int {
 
   others = starts[..player] + starts[player + 1..]
   others.count(rival => distance(world, starts[player], rival) is not none)
+}
+
+proof fn listed_steps_count_the_rivals(world: World, starts: [Cell], player: Size, reach: Int) {
+  require player < starts.size, every start in starts { world.is_land(start) }
+  claim steps_to_rivals(world, starts, player).size == rivals_reached(world, starts, player)
+  claim steps_to_rivals(world, starts, player).count(steps => steps <= reach)
+    == rivals_within(world, starts, player, reach)
+
+  others = starts[..player] + starts[player + 1..]
+  found_steps_count_the_rivals(world, starts[player], others, reach)
+}
+
+proof fn found_steps_count_the_rivals(world: World, from: Cell, rivals: [Cell], reach: Int) {
+  require world.is_land(from), every rival in rivals { world.is_land(rival) }
+
+  spec found = rivals.filter_map(rival => distance(world, from, rival))
+  claim found.size == rivals.count(rival => distance(world, from, rival) is not none)
+  claim found.count(steps => steps <= reach)
+    == rivals.count(rival => is_within_reach(world, from, rival, reach))
+
+  if rivals.size > 0 {
+    found_steps_count_the_rivals(world, from, rivals[..rivals.size - 1], reach)
+  }
 }
 
 proof fn nearest_rival_is_first(world: World, starts: [Cell], player: Size) {

@@ -15,6 +15,7 @@ pub type World {
 // Returns a world that's all land.
 pub fn World.new(globe: Globe) -> World {
   claim result.globe == globe and not result.has_sea()
+  claim every address: Int { not result.is_sea(address) }
 
   World { globe }
 }
