@@ -122,7 +122,6 @@ pub fn Routes.ring(self, radius: StepCount) -> List<Cell> {
 
   var cells = List<Cell>()
   for address, mark in @marks {
-    invariant cells.size <= address
     invariant every cell in cells {
       globe.has(cell) and globe.address(cell) < address and @distance(cell) == radius
     }
@@ -131,10 +130,6 @@ pub fn Routes.ring(self, radius: StepCount) -> List<Cell> {
       if globe.has(cell) and globe.address(cell) < address and @distance(cell) == radius {
         cells.has(cell)
       }
-    }
-
-    invariant every i in 0..cells.size {
-      every j in 0..i { globe.address(cells[j]) < globe.address(cells[i]) }
     }
 
     proof addresses_name_their_cells(globe)

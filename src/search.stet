@@ -80,9 +80,7 @@ pub fn search(world: World, starts: [Size]) -> List<Mark> {
 
   var marks = List.filled(world.globe.cell_count(), unreached), frontier = List<Size>()
   for i, start in starts {
-    invariant marks.size == world.globe.cell_count()
     invariant frontier.size == marks.count(mark => mark.is_reached())
-    invariant every address in frontier { address < marks.size and marks[address].steps == 0 }
     invariant every address, mark in marks {
       if mark.is_reached() {
         mark.steps == 0 and frontier.has(address) and mark.is_true(world, starts, address)
@@ -97,7 +95,6 @@ pub fn search(world: World, starts: [Size]) -> List<Mark> {
 
   var steps = 0
   while not frontier.is_empty() {
-    invariant marks.size == world.globe.cell_count()
     invariant are_true(world, starts, marks)
     invariant is_searched(world, marks, steps, frontier, [])
     invariant steps >= 0 and steps + frontier.size <= marks.count(mark => mark.is_reached())
@@ -105,7 +102,6 @@ pub fn search(world: World, starts: [Size]) -> List<Mark> {
 
     var next = List<Size>()
     for i, from in frontier {
-      invariant marks.size == world.globe.cell_count()
       invariant are_true(world, starts, marks)
       invariant is_searched(world, marks, steps, frontier[i..], next)
       invariant steps + 1 + next.size <= marks.count(mark => mark.is_reached())
@@ -113,7 +109,6 @@ pub fn search(world: World, starts: [Size]) -> List<Mark> {
       spec marks_before = marks
       spec next_before = next
       step_out(world, from, edit marks, edit next)
-      proof marks_stay_true(world, starts, from, marks_before, marks)
       proof one_more_is_searched(
         world,
         steps,
@@ -157,7 +152,6 @@ fn step_out(world: World, from: Size, edit marks: List<Mark>, edit next: List<Si
   way = Mark { ..marks[from], steps: marks[from].steps + 1 }
   beside = neighbors(world.globe, from)
   for i, to in beside {
-    invariant marks.size == (old marks).size and next.size <= (old next).size + i
     invariant every address, mark in old marks {
       marks[address]
         == if beside[..i].has(address) and not world.is_sea(address) {
@@ -166,10 +160,6 @@ fn step_out(world: World, from: Size, edit marks: List<Mark>, edit next: List<Si
           mark
         }
     }
-
-    invariant lists_newly_reached(old marks, old next, marks, next)
-    invariant marks.count(mark => mark.is_reached()) - next.size
-      == (old marks).count(mark => mark.is_reached()) - (old next).size
 
     if world.is_sea(to) { continue }
     if not marks[to].is_reached() { next.push(to) }

@@ -141,7 +141,6 @@ pub proof fn nobody_is_outnumbered_alone(
   if judge(world, starts, tolerance).is_even {
     a = steps_to_rivals(world, starts, crowded)
     b = steps_to_rivals(world, starts, other)
-    prove every rank in 0..a.size { b[rank] - a[rank] <= tolerance }
     prove a.count(steps => steps <= reach) <= b.count(steps => steps <= reach + tolerance)
     listed_steps_count_the_rivals(world, starts, crowded, reach)
     listed_steps_count_the_rivals(world, starts, other, reach + tolerance)

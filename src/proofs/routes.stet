@@ -10,8 +10,6 @@ spec fn hold_fewest_steps(world: World, center: Int, marks: [Mark]) -> Bool {
 proof fn addresses_name_their_cells(globe: Globe) {
   claim every cell: Cell {
     if globe.has(cell) { globe.cell(globe.address(cell)) == cell }
-  } by {
-    no_two_cells_share_an_address(globe, cell)
   }
 }
 
@@ -57,7 +55,6 @@ proof fn a_way_can_start_earlier(world: World, earlier: Int, from: Int, to: Int,
   claim if can_reach(world, from, to, length) { can_reach(world, earlier, to, length + 1) }
   decreases length
 
-  if length >= 0 { prove can_reach(world, earlier, earlier, length) }
   if length > 0 {
     prove every via: Int {
       if can_reach(world, from, via, length - 1) { can_reach(world, earlier, via, length) }
@@ -112,16 +109,13 @@ proof fn no_dry_way_is_shorter(world: World, from: Cell, to: Cell, length: Int) 
   decreases length
 
   globe = world.globe
-  no_two_cells_share_an_address(globe, from)
   no_two_cells_share_an_address(globe, to)
-  distances.only_the_start_is_no_steps_away(globe, from, to)
   prove every via: Int {
     if touches(globe, via, globe.address(to))
         and can_reach(world, globe.address(from), via, length - 1) {
       distances.distance(globe, from, to) <= length
     }
   } by {
-    touching_is_a_step(globe, via, globe.address(to))
     if globe.cell(via) is some(cell) {
       no_dry_way_is_shorter(world, from, cell, length - 1)
       prove every heading in Heading.all {
@@ -130,7 +124,6 @@ proof fn no_dry_way_is_shorter(world: World, from: Cell, to: Cell, length: Int) 
           distances.distance(globe, from, to) <= length
         }
       } by {
-        no_two_cells_share_an_address(globe, neighbor(globe, cell, heading))
         distances.step_adds_at_most_one(globe, from, Pose { cell, heading })
       }
     }
@@ -205,9 +198,7 @@ proof fn some_step_is_closer(ways: Routes, cell: Cell) {
 
   globe = ways.world.globe
   (from, to) = (globe.address(ways.center), globe.address(cell))
-  no_two_cells_share_an_address(globe, cell)
   no_two_cells_share_an_address(globe, ways.center)
-  prove can_reach(ways.world, from, from, 0)
   if ways.distance(cell) is some(left) {
     prove every via: Int {
       if touches(globe, via, to) and can_reach(ways.world, from, via, left - 1) {

@@ -62,12 +62,6 @@ spec fn lists_newly_reached(before: [Mark], listed: [Size], after: [Mark], next:
   }
 }
 
-proof fn marks_stay_true(world: World, starts: [Size], from: Size, before: [Mark], after: [Mark]) {
-  require before.size == world.globe.cell_count(), are_true(world, starts, before)
-  require has_stepped_out(world, from, before, after), before[from].is_reached()
-  claim are_true(world, starts, after)
-}
-
 proof fn one_more_is_searched(
   world: World,
   steps: Int,
@@ -120,8 +114,6 @@ pub proof fn a_step_touches(globe: Globe, cell: Cell, heading: Heading) {
   claim touches(globe, globe.address(cell), globe.address(neighbor(globe, cell, heading)))
 
   no_two_cells_share_an_address(globe, cell)
-  no_two_cells_share_an_address(globe, neighbor(globe, cell, heading))
-  prove are_neighbors(globe, cell, neighbor(globe, cell, heading)) by { cases heading }
 }
 
 pub proof fn more_steps_reach_as_far(world: World, from: Int, to: Int, steps: Int, more: Int) {
