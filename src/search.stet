@@ -2,7 +2,6 @@
 // by their addresses here.
 part proofs/search
 
-import arrays
 import ./globe { Cell, Globe, no_two_cells_share_an_address }
 import ./lattice { Heading }
 import ./steps { Pose, are_neighbors, can_step, neighbor }
@@ -177,9 +176,22 @@ fn neighbors(globe: Globe, address: Size) -> [Size; 6] {
   }
 
   cell = globe.cell(address) else panic("the address is in range")
-  arrays.map([Heading.ne, :e, :se, :sw, :w, :nw], heading => {
-    exit = if can_step(globe, Pose { cell, heading }) { heading } else { :ne }
-    proof a_step_touches(globe, cell, exit)
-    globe.address(neighbor(globe, cell, exit))
-  })
+  [
+    address_toward(globe, cell, :ne),
+    address_toward(globe, cell, :e),
+    address_toward(globe, cell, :se),
+    address_toward(globe, cell, :sw),
+    address_toward(globe, cell, :w),
+    address_toward(globe, cell, :nw),
+  ]
+}
+
+// Every cell has a side to the northeast, so that stands in for a pentagon's missing one.
+fn address_toward(globe: Globe, cell: Cell, heading: Heading) -> Size {
+  require globe.size <= max_searched_size, globe.has(cell)
+  claim result < globe.cell_count() and touches(globe, globe.address(cell), result)
+
+  exit = if can_step(globe, Pose { cell, heading }) { heading } else { :ne }
+  proof a_step_touches(globe, cell, exit)
+  globe.address(neighbor(globe, cell, exit))
 }
