@@ -45,11 +45,11 @@ expect "$("$PROGRAM" 1000 ring 0 2500 --sea pole.txt | cksum)" \
   "$("$PROGRAM" 1000 ring 0 2500 | cksum)"
 
 # A ring will do as a sea, even through a pipe. This one is the equator, with 5,000 cells.
-expect "$("$PROGRAM" 1000 ring 0 1500 | "$PROGRAM" 1000 distance 0 10000001 --sea /dev/stdin 2>&1)" \
+"$PROGRAM" 1000 ring 0 1500 > equator.txt
+expect "$(cat equator.txt | "$PROGRAM" 1000 distance 0 10000001 --sea /dev/stdin 2>&1)" \
   "hexglobe: no route over land from 0 to 10000001"
 
 # Eight players, of whom four are on each side of it.
-"$PROGRAM" 1000 ring 0 1500 > equator.txt
 players="0 1000 2001000 4001000 10000001 1001000 3001000 5001000"
 expect "$("$PROGRAM" 1000 starts $players --tolerance 2000 --sea equator.txt | tail -n 1)" \
   "even: no spread is above 2,000 steps"
@@ -60,7 +60,8 @@ expect "$(echo "$counts" | awk '{ total += $NF } END { print total }')" 10000002
 seq 1 10000000 > flood.txt
 expect "$("$PROGRAM" 1000 land 0 10000001 --sea flood.txt | head -n 5 | paste -s -d ' ')" \
   "cell 0: 1 cell 10000001: 1 shared: 0 unreached: 0 sea: 10000000"
-expect "$("$PROGRAM" 1000 map --sea flood.txt | tr -s ' *-' '\n' | grep -cx '[0-9][0-9]*~')" 10000000
+expect "$("$PROGRAM" 1000 map --sea flood.txt | tr -s ' *-' '\n' | grep -cx '[0-9][0-9]*~')" \
+  10000000
 
 # Output that can't be written is an error.
 expect_loss_reported() {
