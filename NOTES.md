@@ -43,4 +43,5 @@ None.
   succeeds. A pentagon at sea stops it as any sea cell does.
 - Players who each reach equally many rivals can be even, though they're on different islands. So
   are players who can reach nobody.
+- A verdict writes a tolerance of 1,000 or more with commas. Counts and addresses have none.
 - A map with any sea has wider columns if its longest address needs the room for a `~`.

@@ -41,10 +41,11 @@ Each is written `hexglobe SIZE COMMAND`.
 | `ring CELL STEPS` | the cells that are exactly that many steps away, in order of address |
 | `walk CELL HEADING STEPS` | each cell of a straight walk, and the heading to leave it by |
 | `starts CELL CELL...` | how evenly those starting cells are spaced |
+| `land CELL CELL...` | how much land is nearest to each of those starting cells |
 | `map` | the globe unfolded. For a wide one, pipe it to `less -S` |
 
-The exit code is 1 for uneven starts or a walk that was cut short, and 2 for a bad command line.
-It's 101 if the answer couldn't be written, as on a full disk.
+The exit code is 1 for an uneven verdict, no route, or a walk that was cut short, and 2 for a bad
+command line or sea file. It's 101 if the answer couldn't be written, as on a full disk.
 
 **Headings** are `ne`, `e`, `se`, `sw`, `w` and `nw`, as the map shows them. Crossing any of the
 cuts A to J changes a heading's name, though the walker doesn't turn. At a pole, ask `neighbors`,
@@ -78,13 +79,86 @@ the size: one for the face's apex, and one for each end of its level edge.
     face 1: apex 1, west 0, east 1
     face 2: apex 1, west 1, east 0
 
-A distance needs no search, so it's instant at any size. A ring takes time in proportion to its
-radius, even if it has few cells: the far pole alone takes 6 seconds at size 10 million. It's also
-held in memory: 18 million cells take 3 seconds and 0.8 GB.
+With no sea, a distance needs no search, so it's instant at any size. A ring takes time in
+proportion to its radius, even if it has few cells: the far pole alone takes 6 seconds at size 10
+million. It's also held in memory: 18 million cells take 3 seconds and 0.8 GB.
+
+## The sea, and shares of the land
+
+`distance`, `path`, `ring`, `walk`, `starts`, `land` and `map` take `--sea FILE`. The file lists
+addresses, separated by white space, so `ring`'s output will do. A `#` begins a comment. Every other
+cell is land, and steps go only from land to land. A question about a cell at sea is refused.
+
+Here a designer floods most of the equator, which makes a trip of two steps into one of eight.
+
+    $ cat sea.txt
+    # the equator, but for a bridge at 21
+    4 5 12 13 20
+    28 29 36 37
+    $ hexglobe 2 map --sea sea.txt
+             0*         (0)         (0)         (0)         (0)
+            A B         B C         C D         D E         E A
+          1    (9)    9    (17)   17   (25)   25   (33)   33   (1)
+         A       B   B       C   C       D   D       E   E       A
+       2*----3----10*----11---18*----19---26*----27---34*----35---(2)
+        K         / \         / \         / \         / \         / K
+          4~    5~   12~   13~   20~    21   28~   29~   36~   37~   (4~)
+           K   /       \   /       \   /       \   /       \   /       K
+             6*----7----14*----15---22*----23---30*----31---38*----39---(6)
+              F         G G         H H         I I         J J         F
+                8    (16)   16   (24)   24   (32)   32   (40)   40   (8)
+                 F   G       G   H       H   I       I   J       J   F
+                  41*         (41)        (41)        (41)        (41)
+
+    Edges with the same letter join. North is up. A star marks a pentagon.
+    Brackets mark a repeat of a cell. Read its headings from where it has none.
+    A ~ marks a cell that's at sea.
+    $ hexglobe 2 distance 3 7 --sea sea.txt
+    8
+
+Then they try two players on 3 and 22. The starts are even, but 22 is closer to the bridge, and gets
+more of the land.
+
+    $ hexglobe 2 starts 3 22 --sea sea.txt
+    steps to rivals, nearest first:
+    cell 3   5
+    cell 22  5
+    spread   0
+    even: no spread is above 0 steps
+    $ hexglobe 2 land 3 22 --sea sea.txt
+    cell 3: 11
+    cell 22: 19
+    shared: 3
+    unreached: 0
+    sea: 9
+    spread: 8
+    uneven: the spread is above 0 cells
+
+Moving that player to 7 makes it fair.
+
+    $ hexglobe 2 land 3 7 --sea sea.txt
+    cell 3: 16
+    cell 7: 16
+    shared: 1
+    unreached: 0
+    sea: 9
+    spread: 0
+    even: the spread is not above 0 cells
+
+**A share** is the land that a player is fewer steps from than every rival. A cell is shared if two
+or more tie for nearest, and unreached if nobody can get there. The spread is the largest share less
+the smallest, and `--tolerance CELLS` allows some. `land` works without a sea too.
+
+**Where the sea blocks the way,** `distance` and `path` say `no route`, and a walk stops on the
+shore. `starts` shows `-` for a rival who can't be reached. If some players can reach more rivals
+than others, a spread is `-` too, and no tolerance makes that even.
+
+`--sea` and `land` work up to size 1,000. There a search takes about a second and 120 MB. `starts`
+makes one for each player, so eight take about 5 seconds. The other commands make one at most.
 
 ## What's proved, and what's tested
 
-These are proved, for every size:
+These are proved, for every size, and where there's a sea or a share, for every size up to 1,000:
 - Every cell has one address, and every address in range is one cell. They run strip by strip.
 - Two spots have the same address exactly when they're the same place on the solid, so a cell on a
   seam has one address from either face.
@@ -96,28 +170,36 @@ These are proved, for every size:
 - Neighbors are listed clockwise, and left and right never swap at a seam: keeping to one side
   circles a corner in three steps.
 - A walk keeps straight on at a hexagon. At every pentagon, it veers to the side that was asked for.
-- A distance is the true fewest steps. No route is shorter, and each step of a path is one closer.
+- A distance is the true fewest steps over land, and is the same both ways. No route is shorter, and
+  a cell is out of reach only if there's no route. Each step of a path is onto land, and one closer.
   Of equally good steps, a path takes the first clockwise from `ne`.
-- A ring has all the cells at that distance and no others, once each and in order of address.
-- The steps to each rival are those distances, and each spread is the most that two players differ.
-  Starts are called even exactly when no spread is above the tolerance. Then however many rivals one
-  player has within some reach, every other has at least as many within that reach plus the
-  tolerance.
+- A ring has all the land cells at that distance and no others, once each and in order of address.
+- The steps to each rival who can be reached are those distances, and each spread is the most that
+  two players differ. It's `-` if only some players reach that many rivals, and 0 if none do. Starts
+  are called even exactly when no spread is `-` or above the tolerance. Then every player can reach
+  equally many rivals. And however many rivals one player has within some reach, every other has at
+  least as many within that reach plus the tolerance.
+- A player's share counts exactly the cells that they can reach sooner than every rival. The counts
+  of shared, unreached and sea cells are exact too, and with the shares they add up to the whole
+  globe. Shares are called even exactly when no two differ by more than the tolerance.
 - Two edges that are given the same letter join: at each height on the map, that letter is between
   the same two cells. Where it's printed is only tested.
-- Working out an address, a spot, a step, a distance, a ring or a verdict never overflows or panics,
-  given cells of that globe and enough memory. That trusts some of Stet's library, such as its sort.
+- Working out an address, a spot, a step, a distance, a ring, the shares or a verdict never
+  overflows or panics, given land cells of that globe and enough memory. That trusts some of Stet's
+  library, such as its sort.
 - If Stet's library reports that part of an answer couldn't be written, the exit code isn't 0 or 1.
 
 Otherwise the proofs stop at the functions that work out the answers, and for a walk or a path, at
 one step. These are only tested:
 - Reading the command line, refusing bad questions, going from step to step, and printing. What
   `locate`, `address`, `distance`, `ring` and `walk` print is compared with a separate, plain model
-  up to size 4, and the other commands with examples.
+  up to size 4 with no sea. The other commands, and these with a sea, are compared with examples.
+- Reading the sea file, that an empty one changes nothing that's printed, and that a walk stops at
+  the shore.
 - That each command notices a full disk, stops there, and exits with 101.
 - Drawing the map. Tests read it back, and check that it shows every cell, that each edge is traced
-  and each cut labeled twice, and that headings point as they're drawn.
+  and each cut labeled twice, that headings point as they're drawn, and that just the sea has a `~`.
 - Which neighbor of a pole each heading names. Only their clockwise order is proved.
 
 The command's and the map's own arithmetic is checked as it runs, so it never wraps, and so is that
-the command only asks about cells of its globe.
+the command only asks about cells of its globe, and only starts from land.
