@@ -1,7 +1,9 @@
 # Notes
 
 ## Open questions about the spec
-None.
+- Should `--nearest` also excuse a further rival who can't be reached? Its ticket only excuses the
+  number of steps, and doesn't name rule 11, so that rule stands. Two players on one island and
+  three on another are uneven with `--nearest 1`, even if the one spread shown is 0.
 
 ## Rules that must always hold
 1. Every cell has one address, even on a seam, and every address is one cell.
@@ -10,13 +12,15 @@ None.
 4. A distance is the true fewest steps over land, and rings and paths agree with it.
 5. A heading survives a seam: turning around leads back, and left and right never swap.
 6. Starts are never called even while one player's rivals are closer than another's, by more than I
-   allowed.
+   allowed. With `--nearest N`, that goes for each player's N nearest rivals.
 7. The map shows every cell, and two edges with the same label really join.
 8. An answer that couldn't be written in full never exits as if it had been.
 9. Nothing sets foot in the sea, and an empty sea changes no answer.
 10. `land` counts every cell exactly once: in one player's share, or as shared, unreached or sea. No
     player gets a cell that a rival reaches as soon.
-11. Starts are never even while one player can reach more rivals than another.
+11. Starts are never even while one player can reach more rivals than another, even with `--nearest`.
+12. The columns that `--nearest N` shows are exactly the first N of the full table, spreads included.
+    Starts are never even while one of those spreads is above the tolerance.
 
 ## Other rules
 - A size is at most 960,383,883, the last whose addresses fit in 63 bits.
@@ -43,5 +47,8 @@ None.
   succeeds. A pentagon at sea stops it as any sea cell does.
 - Players who each reach equally many rivals can be even, though they're on different islands. So
   are players who can reach nobody.
+- If every spread that `--nearest` shows is within the tolerance, but rule 11 makes the starts uneven,
+  the verdict is `uneven: some players can reach more rivals than others`.
+- Like a tolerance, the N of `--nearest` is refused as out of range if it doesn't fit in 63 bits.
 - A verdict writes a tolerance of 1,000 or more with commas. Counts and addresses have none.
 - A map with any sea has wider columns if its longest address needs the room for a `~`.
