@@ -10,7 +10,7 @@ import ./lattice { Heading, StepCount }
 import ./routes { Routes }
 import ./sea_file { NotAnAddress }
 import ./shares { CellCount }
-import ./starts
+import ./starts { RivalCount }
 import ./steps { Pose }
 import ./walks { Side }
 import ./world { World, max_searched_size }
@@ -48,6 +48,7 @@ data Walk {
 
 data Starts {
   tolerance: StepCount = 0,  // the widest spread that still counts as even
+  nearest: RivalCount?,      // judge only the steps to each player's N nearest rivals
   sea: cli.File?,            // a file that lists the cells at sea
 }
 
@@ -59,7 +60,11 @@ data Land {
 Options is cli.Cli { size as "SIZE", command as "COMMAND" }
 Sea is cli.Cli { sea as "--sea FILE" }
 Walk is cli.Cli { veer as "--veer", sea as "--sea FILE" }
-Starts is cli.Cli { tolerance as "--tolerance STEPS", sea as "--sea FILE" }
+
+Starts is cli.Cli {
+  tolerance as "--tolerance STEPS", nearest as "--nearest N", sea as "--sea FILE"
+}
+
 Land is cli.Cli { tolerance as "--tolerance CELLS", sea as "--sea FILE" }
 
 // A question that makes no sense on this globe.
@@ -228,23 +233,29 @@ fn starting_cells(world: World, players: Players) -> List<Cell> {
 }
 
 // Returns the exit code, which is 1 if the starts are uneven.
-fn print_starts(world: World, players: Players, tolerance: StepCount, add: Output) -> u8 {
-  spacing = starts.judge(world, starting_cells(world, players), tolerance)
+fn print_starts(world: World, players: Players, options: Starts, add: Output) -> u8 {
+  spacing = starts.judge(world, starting_cells(world, players), options.tolerance, options.nearest)
+  shown = spacing.spreads.size
   var rows = List<List<Text>>()
   for player, address in players {
-    steps_away = List.filled_by(players.size - 1, rank => spacing.rivals[player].get(rank))
+    steps_away = List.filled_by(shown, rank => spacing.rivals[player].get(rank))
     rows.push(table_row("cell {address}", steps_away))
   }
 
   rows.push(table_row("spread", spacing.spreads))
   alignments =
-    List.filled_by(players.size, column => if column == 0 { unicode.Align.left } else { :right })
+    List.filled_by(shown + 1, column => if column == 0 { unicode.Align.left } else { :right })
 
   add("steps to rivals, nearest first:\n")
   add(unicode.format_table(rows, alignments))
-  verdict = if spacing.is_even { "even: no" } else { "uneven: a" }
-  add("{verdict} spread is above {tolerance.with_noun("step", "steps")}\n")
-  if spacing.is_even { 0 } else { 1 }
+  tolerance = options.tolerance.with_noun("step", "steps")
+  match spacing.verdict {
+    :even => add("even: no spread is above {tolerance}\n")
+    :wide_spread => add("uneven: a spread is above {tolerance}\n")
+    :unequal_reach => add("uneven: some players can reach more rivals than others\n")
+  }
+
+  if spacing.is_even() { 0 } else { 1 }
 }
 
 fn table_row(title: Str, numbers: [Int?]) -> List<Text> {
@@ -303,7 +314,7 @@ fn answer(globe: Globe, command: Command, add: Output) -> u8 {
     }
     :starts(players, options) => {
       world = read_world(globe, options.sea?.path())
-      return print_starts(world, players, options.tolerance, add)
+      return print_starts(world, players, options, add)
     }
     :land(players, options) => {
       check_size(globe, "land")

@@ -4,14 +4,24 @@ import ./lattice { StepCount }
 import ./routes { Routes, distance }
 import ./world { World }
 
+pub type RivalCount = Int where it >= 1
+
+pub type Verdict =
+  | even
+  | wide_spread    // a spread is none, or above the tolerance
+  | unequal_reach  // no spread is, but some players can reach more rivals than others
+
 pub data Spacing {
   // For each player, the steps to each rival that they can reach, nearest first.
   rivals: List<List<Int>>,
   // How much the players differ in the steps to their nearest rival, their second nearest, and so
-  // on. It's none if only some of them can reach that many rivals, and 0 if nobody can.
+  // on, for as many rivals as are judged. It's none if only some of them can reach that many
+  // rivals, and 0 if nobody can.
   spreads: List<Int?>,
-  is_even: Bool,
+  verdict: Verdict,
 }
+
+pub fn Spacing.is_even(self) -> Bool { @verdict == :even }
 
 // Whether `steps` is the most that any two players differ by at that rank.
 spec fn is_spread(rivals: [List<Int>], rank: Int, steps: Int) -> Bool {
@@ -24,12 +34,21 @@ spec fn is_spread(rivals: [List<Int>], rank: Int, steps: Int) -> Bool {
     }
 }
 
-pub fn judge(world: World, starts: [Cell], tolerance: StepCount) -> Spacing {
+// With `nearest`, only the steps to that many rivals count. A further rival still counts towards
+// how many a player can reach.
+pub fn judge(
+  world: World,
+  starts: [Cell],
+  tolerance: StepCount,
+  nearest: RivalCount? = none,
+) -> Spacing {
   require starts.size >= 2, every start in starts { world.is_land(start) }
   claim never panics
   claim result.rivals.size == starts.size
   claim every player, steps in result.rivals { steps == steps_to_rivals(world, starts, player) }
-  claim result.spreads.size == starts.size - 1
+  claim result.spreads.size
+    == if nearest is some(count) and count < starts.size { count } else { starts.size - 1 }
+
   claim every rank, spread in result.spreads {
     if every a in result.rivals { rank < a.size } {
       spread is some(steps) and is_spread(result.rivals, rank, steps)
@@ -40,29 +59,32 @@ pub fn judge(world: World, starts: [Cell], tolerance: StepCount) -> Spacing {
     }
   }
 
-  claim result.is_even
+  claim (result.verdict != :wide_spread)
     == every spread in result.spreads { spread is some(steps) and steps <= tolerance }
 
-  claim result.is_even == every a in result.rivals {
+  claim result.is_even() == every a in result.rivals {
     every b in result.rivals {
-      a.size == b.size and every rank in 0..a.size { a[rank] - b[rank] <= tolerance }
+      a.size == b.size
+        and every rank in 0..min(a.size, nearest else a.size) { a[rank] - b[rank] <= tolerance }
     }
   }
 
   rivals = List.filled_by(starts.size, player => steps_to_rivals(world, starts, player))
-  spreads = List.filled_by(starts.size - 1, rank => {
+  rival_count = starts.size - 1
+  spreads = List.filled_by(min(nearest else rival_count, rival_count), rank => {
     if rivals.all(steps => rank < steps.size) { return some(spread(rivals, rank)) }
     if rivals.any(steps => rank < steps.size) { none } else { some(0) }
   })
 
-  is_even = spreads.all(spread => spread is some(steps) and steps <= tolerance)
-  prove every a in rivals {
-    every b in rivals {
-      if a.size < b.size { spreads[a.size] is none }
-    }
+  verdict: Verdict = if not spreads.all(spread => spread is some(steps) and steps <= tolerance) {
+    :wide_spread
+  } else if rivals.all(steps => steps.size == rivals[0].size) {
+    :even
+  } else {
+    :unequal_reach
   }
 
-  Spacing { rivals, spreads, is_even }
+  Spacing { rivals, spreads, verdict }
 }
 
 fn steps_to_rivals(world: World, starts: [Cell], player: Size) -> List<Int> {
@@ -110,7 +132,7 @@ pub proof fn nobody_is_crowded_alone(
 ) {
   require starts.size >= 2, every start in starts { world.is_land(start) }
   require crowded < starts.size, rival < starts.size, other < starts.size, rival != crowded
-  claim if judge(world, starts, tolerance).is_even
+  claim if judge(world, starts, tolerance).is_even()
       and distance(world, starts[crowded], starts[rival]) is some(steps) {
     any i in 0..starts.size {
       i != other and is_within_reach(world, starts[other], starts[i], steps + tolerance)
@@ -133,12 +155,12 @@ pub proof fn nobody_is_outnumbered_alone(
 ) {
   require starts.size >= 2, every start in starts { world.is_land(start) }
   require crowded < starts.size, other < starts.size
-  claim if judge(world, starts, tolerance).is_even {
+  claim if judge(world, starts, tolerance).is_even() {
     rivals_within(world, starts, crowded, reach)
       <= rivals_within(world, starts, other, reach + tolerance)
   }
 
-  if judge(world, starts, tolerance).is_even {
+  if judge(world, starts, tolerance).is_even() {
     a = steps_to_rivals(world, starts, crowded)
     b = steps_to_rivals(world, starts, other)
     prove a.count(steps => steps <= reach) <= b.count(steps => steps <= reach + tolerance)
@@ -170,7 +192,7 @@ pub proof fn nobody_is_stranded_alone(
 ) {
   require starts.size >= 2, every start in starts { world.is_land(start) }
   require player < starts.size, other < starts.size
-  claim if judge(world, starts, tolerance).is_even {
+  claim if judge(world, starts, tolerance).is_even() {
     rivals_reached(world, starts, player) == rivals_reached(world, starts, other)
   }
 

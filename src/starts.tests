@@ -14,7 +14,7 @@ fn cells_at(globe: Globe, addresses: [Int]) -> List<Cell> {
 test "the twelve pentagons are evenly spaced" {
   globe = Globe { size: each(1, 4, 1_000_000) }
   spacing = judge(World(globe), steps.pentagons(globe), 0)
-  expect spacing.is_even
+  expect spacing.is_even()
   expect spacing.rivals[0] == [1, 1, 1, 1, 1, 2, 2, 2, 2, 2, 3].map(edges => edges * globe.size)
 }
 
@@ -22,8 +22,9 @@ test "a player between two others is squeezed, though all have equally near riva
   globe = Globe { size: 3 }
   starts = cells_at(globe, [0, 3, 12])
   expect judge(World(globe), starts, 2).spreads == [some(0), some(3)]
-  expect not judge(World(globe), starts, 2).is_even
-  expect judge(World(globe), starts, 3).is_even
+  expect not judge(World(globe), starts, 2).is_even()
+  expect judge(World(globe), starts, 3).is_even()
+  expect judge(World(globe), starts, 0, nearest: 1).is_even()
 }
 
 test "the verdict matches a search of the model" (
@@ -50,7 +51,7 @@ test "the verdict matches a search of the model" (
     some(column[column.size - 1] - column[0])
   })
 
-  expect spacing.is_even == expected.all(a => expected.all(b => every i in 0..a.size {
+  expect spacing.is_even() == expected.all(a => expected.all(b => every i in 0..a.size {
     (a[i] - b[i]).abs() <= tolerance
   }))
 }
@@ -80,7 +81,20 @@ test "the verdict over land matches a search of the model" (
   })
 
   starts = positions.map(i => real_cell(globe, model[i]))
+  world = real_world(globe, model, sea)
   is_even = spreads.all(spread => spread is some(steps) and steps <= tolerance)
-  expect judge(real_world(globe, model, sea), starts, tolerance)
-    == Spacing { rivals: expected, spreads, is_even }
+  expect judge(world, starts, tolerance)
+    == Spacing { rivals: expected, spreads, verdict: if is_even { :even } else { :wide_spread } }
+
+  for nearest in 1..=positions.size {
+    shown = spreads.first_items(nearest)
+    var verdict = Verdict.even
+    if spreads.has(none) { verdict = :unequal_reach }
+    if shown.any(spread => spread is none or (spread is some(steps) and steps > tolerance)) {
+      verdict = :wide_spread
+    }
+
+    expect judge(world, starts, tolerance, nearest)
+      == Spacing { rivals: expected, spreads: shown, verdict }
+  }
 }
