@@ -23,6 +23,12 @@ expect "$("$PROGRAM" $largest ring 0 100000 | wc -l)" 500000
 pentagons=$("$PROGRAM" $largest info | sed -n 's/^pentagons: //p')
 expect "$("$PROGRAM" $largest starts $pentagons | tail -n 1)" "even: no spread is above 0 steps"
 
+# Three pentagons in a row are only even for their nearest rival.
+in_a_row="0 $largest $((largest * largest + largest))"
+expect "$("$PROGRAM" $largest starts $in_a_row | tail -n 1)" "uneven: a spread is above 0 steps"
+expect "$("$PROGRAM" $largest starts $in_a_row --nearest 1 | tail -n 1)" \
+  "even: no spread is above 0 steps"
+
 # A map has a line for each row of cells and each gap between rows, and then its legend.
 expect "$("$PROGRAM" 300 map | wc -l)" $((6 * 300 + 1 + 3))
 expect "$("$PROGRAM" 300 cells | awk 'NF == 6' | wc -l)" 12
@@ -55,6 +61,11 @@ expect "$("$PROGRAM" 1000 starts $players --tolerance 2000 --sea equator.txt | t
   "even: no spread is above 2,000 steps"
 counts=$("$PROGRAM" 1000 land $players --sea equator.txt | head -n 11)
 expect "$(echo "$counts" | awk '{ total += $NF } END { print total }')" 10000002
+
+# Two players north of it and three south are uneven, though each has a rival next door.
+islands="0 1 10000001 2000000 4000000"
+expect "$("$PROGRAM" 1000 starts $islands --nearest 1 --sea equator.txt | tail -n 1)" \
+  "uneven: some players can reach more rivals than others"
 
 # The largest sea leaves only the poles.
 seq 1 10000000 > flood.txt
