@@ -62,6 +62,9 @@ pub fn judge(
   claim (result.verdict != :wide_spread)
     == every spread in result.spreads { spread is some(steps) and steps <= tolerance }
 
+  // A full table always shows why it's uneven.
+  claim if result.spreads.size == starts.size - 1 { result.verdict != :unequal_reach }
+
   claim result.is_even() == every a in result.rivals {
     every b in result.rivals {
       a.size == b.size
@@ -82,6 +85,21 @@ pub fn judge(
     :even
   } else {
     :unequal_reach
+  }
+
+  prove every a in rivals {
+    every b in rivals {
+      if a.size < b.size and a.size < spreads.size { spreads[a.size] is none }
+    }
+  }
+
+  prove every a in rivals {
+    every b in rivals {
+      every rank in 0..min(a.size, nearest else a.size) {
+        rank < spreads.size
+          and if spreads[rank] is some(steps) { rank < b.size and a[rank] - b[rank] <= steps }
+      }
+    }
   }
 
   Spacing { rivals, spreads, verdict }
@@ -121,18 +139,35 @@ fn spread(rivals: [List<Int>], rank: Size) -> Int {
   furthest[rank] - nearest[rank]
 }
 
+// Judging the nearest rivals leaves the first columns of the full table as they are. If that's all
+// of them, it changes nothing.
+pub proof fn nearest_keeps_the_first_columns(
+  world: World,
+  starts: [Cell],
+  tolerance: StepCount,
+  nearest: RivalCount,
+) {
+  require starts.size >= 2, every start in starts { world.is_land(start) }
+
+  spec full = judge(world, starts, tolerance)
+  spec near = judge(world, starts, tolerance, nearest)
+  claim near.rivals == full.rivals and near.spreads == full.spreads.first_items(nearest)
+  claim if nearest >= starts.size - 1 { near.verdict == full.verdict }
+}
+
 // If starts are called even, nobody has a rival on their doorstep while another player has room.
 pub proof fn nobody_is_crowded_alone(
   world: World,
   starts: [Cell],
   tolerance: StepCount,
+  nearest: RivalCount?,
   crowded: Size,
   rival: Size,
   other: Size,
 ) {
   require starts.size >= 2, every start in starts { world.is_land(start) }
   require crowded < starts.size, rival < starts.size, other < starts.size, rival != crowded
-  claim if judge(world, starts, tolerance).is_even()
+  claim if judge(world, starts, tolerance, nearest).is_even()
       and distance(world, starts[crowded], starts[rival]) is some(steps) {
     any i in 0..starts.size {
       i != other and is_within_reach(world, starts[other], starts[i], steps + tolerance)
@@ -144,28 +179,47 @@ pub proof fn nobody_is_crowded_alone(
 }
 
 // Nor is anybody squeezed further out: however many rivals one player has within some reach, every
-// other player has as many within that reach plus the tolerance.
+// other player has as many within that reach plus the tolerance, or else at least `nearest`.
 pub proof fn nobody_is_outnumbered_alone(
   world: World,
   starts: [Cell],
   tolerance: StepCount,
+  nearest: RivalCount?,
   crowded: Size,
   other: Size,
   reach: Int,
 ) {
   require starts.size >= 2, every start in starts { world.is_land(start) }
   require crowded < starts.size, other < starts.size
-  claim if judge(world, starts, tolerance).is_even() {
-    rivals_within(world, starts, crowded, reach)
-      <= rivals_within(world, starts, other, reach + tolerance)
+  claim if judge(world, starts, tolerance, nearest).is_even() {
+    around_other = rivals_within(world, starts, other, reach + tolerance)
+    rivals_within(world, starts, crowded, reach) <= around_other
+      or (nearest is some(count) and count <= around_other)
   }
 
-  if judge(world, starts, tolerance).is_even() {
+  if judge(world, starts, tolerance, nearest).is_even() {
     a = steps_to_rivals(world, starts, crowded)
     b = steps_to_rivals(world, starts, other)
-    prove a.count(steps => steps <= reach) <= b.count(steps => steps <= reach + tolerance)
+    first_beyond = b.count(steps => steps <= reach + tolerance)
+    prove if first_beyond < min(a.size, nearest else a.size) {
+      b[first_beyond] - a[first_beyond] <= tolerance
+    }
+
+    sorted_steps_within_reach_come_first(a, reach)
+    sorted_steps_within_reach_come_first(b, reach + tolerance)
     listed_steps_count_the_rivals(world, starts, crowded, reach)
     listed_steps_count_the_rivals(world, starts, other, reach + tolerance)
+  }
+}
+
+proof fn sorted_steps_within_reach_come_first(sorted: [Int], reach: Int) {
+  require sorted.is_sorted()
+  claim every rank, steps in sorted {
+    (steps <= reach) == (rank < sorted.count(each => each <= reach))
+  }
+
+  if sorted.size > 0 {
+    sorted_steps_within_reach_come_first(sorted[..sorted.size - 1], reach)
   }
 }
 
@@ -187,12 +241,13 @@ pub proof fn nobody_is_stranded_alone(
   world: World,
   starts: [Cell],
   tolerance: StepCount,
+  nearest: RivalCount?,
   player: Size,
   other: Size,
 ) {
   require starts.size >= 2, every start in starts { world.is_land(start) }
   require player < starts.size, other < starts.size
-  claim if judge(world, starts, tolerance).is_even() {
+  claim if judge(world, starts, tolerance, nearest).is_even() {
     rivals_reached(world, starts, player) == rivals_reached(world, starts, other)
   }
 
