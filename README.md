@@ -71,6 +71,20 @@ shows how close they are.
     spread   0  0
     even: no spread is above 1 step
 
+An early war is fought next door, so `--nearest N` shows and judges only the steps to each player's
+N nearest rivals. Rivals who tie fill a column each. Without it, these starts are uneven, for spreads
+of 4 in the third and fourth columns.
+
+    $ hexglobe 8 starts 143 303 427 587 641 --nearest 2
+    steps to rivals, nearest first:
+    cell 143  12  12
+    cell 303  12  12
+    cell 427  12  12
+    cell 587  12  12
+    cell 641  12  12
+    spread     0   0
+    even: no spread is above 0 steps
+
 **Faces** 1 to 5 surround the north pole, 6 to 10 lie below those, 11 to 15 point up between them,
 and 16 to 20 surround the south pole, each from west to east. A spot is three weights that add up to
 the size: one for the face's apex, and one for each end of its level edge.
@@ -151,7 +165,9 @@ the smallest, and `--tolerance CELLS` allows some. `land` works without a sea to
 
 **Where the sea blocks the way,** `distance` and `path` say `no route`, and a walk stops on the
 shore. `starts` shows `-` for a rival who can't be reached. If some players can reach more rivals
-than others, a spread is `-` too, and no tolerance makes that even.
+than others, a spread is `-` too, and no tolerance makes that even. Nor does `--nearest`: if it
+hides that column and the spreads that it shows are fine, the verdict is
+`uneven: some players can reach more rivals than others`.
 
 `--sea` and `land` work up to size 1,000. There a search takes about a second and 120 MB. `starts`
 makes one for each player, so eight take about 5 seconds. The other commands make one at most.
@@ -176,9 +192,13 @@ These are proved, for every size, and where there's a sea or a share, for every 
 - A ring has all the land cells at that distance and no others, once each and in order of address.
 - The steps to each rival who can be reached are those distances, and each spread is the most that
   two players differ. It's `-` if only some players reach that many rivals, and 0 if none do. Starts
-  are called even exactly when no spread is `-` or above the tolerance. Then every player can reach
-  equally many rivals. And however many rivals one player has within some reach, every other has at
+  are called even exactly when no spread is `-` or above the tolerance, and every player can reach
+  equally many rivals. Then however many rivals one player has within some reach, every other has at
   least as many within that reach plus the tolerance.
+- With `--nearest N`, the steps are the same, and the spreads are exactly the first N of the full
+  table. The rule above then goes by those spreads, and a player who has N rivals within reach counts
+  as having enough. All must still reach equally many. If N covers every rival, the verdict is the
+  same as without it. Cutting each player's row to N columns is only tested.
 - A player's share counts exactly the cells that they can reach sooner than every rival. The counts
   of shared, unreached and sea cells are exact too, and with the shares they add up to the whole
   globe. Shares are called even exactly when no two differ by more than the tolerance.
