@@ -196,9 +196,10 @@ These are proved, for every size, and where there's a sea or a share, for every 
   equally many rivals. Then however many rivals one player has within some reach, every other has at
   least as many within that reach plus the tolerance.
 - With `--nearest N`, the steps are the same, and the spreads are exactly the first N of the full
-  table. The rule above then goes by those spreads, and a player who has N rivals within reach counts
-  as having enough. All must still reach equally many. If N covers every rival, the verdict is the
-  same as without it. Cutting each player's row to N columns is only tested.
+  table. The verdict goes by those spreads, and all must still reach equally many rivals. If it's
+  even, every other player has as many rivals within that reach plus the tolerance, or at least N.
+  If N covers every rival, the verdict is the same as without it. Cutting each player's row to N
+  columns is only tested.
 - A player's share counts exactly the cells that they can reach sooner than every rival. The counts
   of shared, unreached and sea cells are exact too, and with the shares they add up to the whole
   globe. Shares are called even exactly when no two differ by more than the tolerance.
