@@ -174,8 +174,9 @@ makes one for each player, so eight take about 5 seconds. The other commands mak
 
 ## What's proved, and what's tested
 
-These are proved, for every size, and where there's a sea or a share, for every size up to 1,000:
-- Every cell has one address, and every address in range is one cell. They run strip by strip.
+These are proved for every size, or up to size 1,000 for the sea and the shares:
+- Every cell has one address, and every address in range is one cell. Addresses go in order
+  through the map's five strips, from west to east, with the poles first and last.
 - Two spots have the same address exactly when they're the same place on the solid, so a cell on a
   seam has one address from either face.
 - Every cell lies on a face, and `locate` finds each face that it's on, once and in order.
@@ -183,44 +184,47 @@ These are proved, for every size, and where there's a sea or a share, for every 
 - Exactly twelve cells have five different neighbors, and all the others have six. Those twelve are
   the solid's corners.
 - Being neighbors is mutual: after any step, turning around leads back.
-- Neighbors are listed clockwise, and left and right never swap at a seam: keeping to one side
-  circles a corner in three steps.
+- Neighbors are listed clockwise, and left and right never swap at a seam.
 - A walk keeps straight on at a hexagon. At every pentagon, it veers to the side that was asked for.
 - A distance is the true fewest steps over land, and is the same both ways. No route is shorter, and
   a cell is out of reach only if there's no route. Each step of a path is onto land, and one closer.
   Of equally good steps, a path takes the first clockwise from `ne`.
 - A ring has all the land cells at that distance and no others, once each and in order of address.
-- The steps to each rival who can be reached are those distances, and each spread is the most that
-  two players differ. It's `-` if only some players reach that many rivals, and 0 if none do. Starts
-  are called even exactly when no spread is `-` or above the tolerance, and every player can reach
-  equally many rivals. Then however many rivals one player has within some reach, every other has at
-  least as many within that reach plus the tolerance.
-- With `--nearest N`, the steps are the same, and the spreads are exactly the first N of the full
-  table. The verdict goes by those spreads, and all must still reach equally many rivals. If it's
-  even, every other player has as many rivals within that reach plus the tolerance, or at least N.
-  If N covers every rival, the verdict is the same as without it. Cutting each player's row to N
-  columns is only tested.
+- `starts` finds each player's true distance to every rival they can reach, nearest first. A
+  column's spread is the most that two players differ in it. It's `-` if only some players reach
+  that many rivals, and 0 if none do.
+- Starts are even exactly when no spread is `-` or above the tolerance, and every player can reach
+  equally many rivals.
+- With `--nearest N`, the spreads are exactly the first N of the full table, and no others are
+  judged. Every player must still reach equally many rivals. If N covers every rival, the verdict is
+  the same as without it.
+- If starts are even, nobody is more crowded than the tolerance allows. Say that it's 2, and one
+  player has three rivals within 10 steps. Then every player has at least three within 12. With
+  `--nearest N`, that holds for up to N rivals.
 - A player's share counts exactly the cells that they can reach sooner than every rival. The counts
   of shared, unreached and sea cells are exact too, and with the shares they add up to the whole
   globe. Shares are called even exactly when no two differ by more than the tolerance.
 - Two edges that are given the same letter join: at each height on the map, that letter is between
-  the same two cells. Where it's printed is only tested.
+  the same two cells.
 - Working out an address, a spot, a step, a distance, a ring, the shares or a verdict never
   overflows or panics, given land cells of that globe and enough memory. That trusts some of Stet's
   library, such as its sort.
 - If Stet's library reports that part of an answer couldn't be written, the exit code isn't 0 or 1.
 
-Otherwise the proofs stop at the functions that work out the answers, and for a walk or a path, at
-one step. These are only tested:
-- Reading the command line, refusing bad questions, going from step to step, and printing. What
-  `locate`, `address`, `distance`, `ring` and `walk` print is compared with a separate, plain model
-  up to size 4 with no sea. The other commands, and these with a sea, are compared with examples.
+Apart from that last rule, the proofs are about working out an answer, and not about reading the
+question or printing. For a walk or a path, they cover one step at a time. These are only tested:
+- Reading the command line, refusing bad questions, and going from step to step.
+- The exit code for a verdict, for no route, and for a walk that was cut short.
+- Printing, which includes cutting each player's row to N columns for `--nearest`. What `locate`,
+  `address`, `distance`, `ring` and `walk` print is compared with a separate, plain model up to size
+  4 with no sea. The other commands, and these with a sea, are compared with examples.
 - Reading the sea file, that an empty one changes nothing that's printed, and that a walk stops at
   the shore.
 - That each command notices a full disk, stops there, and exits with 101.
-- Drawing the map. Tests read it back, and check that it shows every cell, that each edge is traced
-  and each cut labeled twice, that headings point as they're drawn, and that just the sea has a `~`.
+- Drawing the map, and so where each letter is printed. Tests read it back, and check that it shows
+  every cell, that each edge is traced and each cut labeled twice, that headings point as they're
+  drawn, and that just the sea has a `~`.
 - Which neighbor of a pole each heading names. Only their clockwise order is proved.
 
-The command's and the map's own arithmetic is checked as it runs, so it never wraps, and so is that
-the command only asks about cells of its globe, and only starts from land.
+Three more things are checked as the program runs: that the rest of its arithmetic never overflows,
+that it only works with cells of its own globe, and that it only starts from land.
