@@ -348,6 +348,53 @@ test "a sea file that can't be read is refused" with scenarios {
   })
 }
 
+// Every command that takes a sea, with a question that the equator changes the answer to.
+const sea_questions: List<Text> = [
+  "distance 0 41", "path 0 41", "ring 0 3", "walk 3 se 2", "starts 0 2 41", "land 0 41", "map",
+]
+
+test "every command floods the cells of all its sea files" with scenarios {
+  with_tool(() => {
+    write_file("a.txt", "4 5 12 13 20\n")
+    write_file("b.txt", "21 28 29 36 37\n")
+    expect run_command("2 path 0 41 --sea a.txt --sea b.txt")
+      == CommandResult { exit_code: 1, stderr: "hexglobe: no route over land from 0 to 41\n" }
+
+    for question in sea_questions {
+      expect run_command("2 {question} --sea a.txt --sea b.txt")
+        == run_with_sea("2 {question}", equator)
+    }
+  })
+}
+
+test "a cell that two sea files list counts once" with scenarios {
+  with_tool(() => {
+    write_file("a.txt", "4 5 12 13 20 # no line end")
+    write_file("b.txt", "28 20 29 36 37\n")
+    write_file("c.txt", "")
+    expect run_command("2 land 3 7 --sea a.txt --sea b.txt --sea c.txt") == printed("""
+      cell 3: 16
+      cell 7: 16
+      shared: 1
+      unreached: 0
+      sea: 9
+      spread: 0
+      even: the spread is not above 0 cells
+      """)
+  })
+}
+
+test "a good sea file doesn't excuse a bad one before it" with scenarios {
+  with_tool(() => {
+    write_file("a.txt", "4\n5\n")
+    write_file("b.txt", "# lakes\n12 13\n20 x\n")
+    expect run_command("2 path 0 41 --sea lost.txt --sea a.txt")
+      == refused(`can't read the sea: "lost.txt": no such file or folder`)
+    expect run_command("2 path 0 41 --sea b.txt --sea a.txt")
+      == refused("line 3 of b.txt: there's no cell x: addresses run from 0 to 41")
+  })
+}
+
 test "a sea is refused above size 1,000, even if it's empty" with scenarios {
   with_tool(() => {
     expect run_with_sea("1000 walk 1 sw 1", "") == printed("1 sw\n2 sw")
