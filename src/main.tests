@@ -395,6 +395,78 @@ test "a good sea file doesn't excuse a bad one before it" with scenarios {
   })
 }
 
+// A sea for a globe of size 2, spread over files and lines. It's small enough to leave some land.
+type Address = Int where 0 <= it < 42
+type Addresses = List<Address> where it.size <= 3
+data SeaLine { listed: Addresses, comment: Addresses? }
+type SeaLines = List<SeaLine> where it.size <= 4
+type SeaFiles = List<SeaLines> where it.size <= 4
+
+fn spaced(cells: [Int]) -> Text { cells.map(address => "{address}").join(" ") }
+
+fn sea_text(lines: SeaLines) -> Text {
+  var text = ""
+  for line in lines {
+    text.add(spaced(line.listed))
+    if line.comment is some(cells) { text.add("#{spaced(cells)}") }
+    text.add("\n")
+  }
+
+  text
+}
+
+test "a cell is sea exactly when some file lists it outside a comment" (files: SeaFiles)
+    with scenarios {
+  listed = files.flat_map(lines => lines.flat_map(line => line.listed))
+  sea = List.filled_by(42, address => address).filter(address => listed.has(address))
+  with_tool(() => {
+    var options = ""
+    for i, lines in files {
+      write_file("{i}.txt", sea_text(lines))
+      options.add(" --sea {i}.txt")
+    }
+
+    map = run_command("2 map{options}").stdout.replace("-", " ").replace("*", " ")
+    marked = map.words().filter_map(word => word.strip_suffix("~")?.to_int())
+    expect marked.sorted() == sea
+
+    // So nothing else about the files changes an answer.
+    for question in sea_questions {
+      expect run_command("2 {question}{options}") == run_with_sea("2 {question}", spaced(sea))
+    }
+  })
+}
+
+type Flaw = missing | bad_last_line
+type FlawedFiles = List<(SeaLines, Flaw?)> where it.size <= 4
+
+test "the first sea file with a flaw is the one reported" (files: FlawedFiles) with scenarios {
+  with_tool(() => {
+    var options = "", complaints = List<Text>()
+    for i, (lines, flaw) in files {
+      name = "{files.size - i}.txt"  // These aren't given in order of name.
+      options.add(" --sea {name}")
+      match flaw {
+        none => write_file(name, sea_text(lines))
+        some(:missing) => complaints.push("can't read the sea: \"{name}\": no such file or folder")
+        some(:bad_last_line) => {
+          write_file(name, "{sea_text(lines)}x")
+          complaints.push(
+            "line {lines.size + 1} of {name}: there's no cell x: addresses run from 0 to 41"
+          )
+        }
+      }
+    }
+
+    result = run_command("2 map{options}")
+    if complaints.first() is some(complaint) {
+      expect result == refused(complaint)
+    } else {
+      expect result.exit_code == 0
+    }
+  })
+}
+
 test "a sea is refused above size 1,000, even if it's empty" with scenarios {
   with_tool(() => {
     expect run_with_sea("1000 walk 1 sw 1", "") == printed("1 sw\n2 sw")
