@@ -21,6 +21,8 @@
 11. Starts are never even while one player can reach more rivals than another, even with `--nearest`.
 12. The columns that `--nearest N` shows are exactly the first N of the full table, spreads included.
     Starts are never even while one of those spreads is above the tolerance.
+13. A cell is sea exactly when some file lists it outside a comment. How the list is split among
+    files, and their order, change no answer.
 
 ## Other rules
 - A size is at most 960,383,883, the last whose addresses fit in 63 bits.
@@ -41,8 +43,10 @@
 - `--sea` is refused above size 1,000 even if its file is empty, and so is `land` with no sea.
 - In a sea file, an address is written as on the command line, so `007` is 7. A `#` begins a comment
   even straight after an address. White space is ASCII's, and lines end with LF or CR LF.
-- Only the first bad word of a sea file is named. Its line counts from 1, with blank lines and
-  comments.
+- Of the sea files that can't be read or have a bad word, only the first in the order given is
+  reported, by the name given.
+- Only the first bad word of that file is named, with its place, as in `line 3 of a.txt`. Lines count
+  from 1 in each file, with blank lines and comments.
 - A walk only stops for a sea cell that it would step into, so one whose steps end on the shore
   succeeds. A pentagon at sea stops it as any sea cell does.
 - Players who each reach equally many rivals can be even, though they're on different islands. So

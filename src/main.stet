@@ -38,23 +38,23 @@ type Command =
 type Players = List<Int> where it.size >= 2, "must list two cells or more"
 
 data Sea {
-  sea: cli.File?,  // a file that lists the cells at sea
+  sea: List<cli.File>,  // a file that lists cells at sea. Give as many as you like
 }
 
 data Walk {
-  veer: Side?,     // bear this way at each pentagon, instead of stopping
-  sea: cli.File?,  // a file that lists the cells at sea
+  veer: Side?,          // bear this way at each pentagon, instead of stopping
+  sea: List<cli.File>,  // a file that lists cells at sea. Give as many as you like
 }
 
 data Starts {
   tolerance: StepCount = 0,  // the widest spread that still counts as even
   nearest: RivalCount?,      // judge only the steps to each player's N nearest rivals
-  sea: cli.File?,            // a file that lists the cells at sea
+  sea: List<cli.File>,       // a file that lists cells at sea. Give as many as you like
 }
 
 data Land {
   tolerance: CellCount = 0,  // the widest spread that still counts as even
-  sea: cli.File?,            // a file that lists the cells at sea
+  sea: List<cli.File>,       // a file that lists cells at sea. Give as many as you like
 }
 
 Options is cli.Cli { size as "SIZE", command as "COMMAND" }
@@ -93,24 +93,29 @@ fn check_size(globe: Globe, feature: Str) {
   }
 }
 
-// With no file, the world is all land.
-fn read_world(globe: Globe, sea: Path?) -> World {
-  var world = World(globe), line_number = 0
-  path = sea else return world
-  check_size(globe, "--sea")
-  io.reader(path).each_line(line => {
+// A cell is sea if any of the files lists it, so with no file, the world is all land.
+fn read_world(globe: Globe, sea: [cli.File]) -> World {
+  var world = World(globe)
+  for file in sea { read_sea(edit world, file) }
+  world
+}
+
+fn read_sea(edit world: World, file: cli.File) {
+  check_size(world.globe, "--sea")
+  var line_number = 0
+  io.reader(file.path()).each_line(line => {
     line_number += 1
     sea_file.read_line(edit world, line)
   }) catch e {
     fail BadQuestion {
       message: match e {
-        NotAnAddress(bad) => "line {line_number} of the sea: {no_such_cell(globe, bad.word)}"
-        io.Error(reason) => "can't read the sea: {reason}"
+        NotAnAddress(bad) =>
+          "line {line_number} of {file.text()}: {no_such_cell(world.globe, bad.word)}"
+        // The error's own path may be tidied or escaped, so it isn't always the name given.
+        io.Error(failure) => "can't read the sea: \"{file.text()}\": {failure.reason}"
       },
     }
   }
-
-  world
 }
 
 fn addresses(globe: Globe, cells: [Cell]) -> Text {
@@ -296,31 +301,31 @@ fn answer(globe: Globe, command: Command, add: Output) -> u8 {
     :locate(cell) => print_spots(globe, cell_at(globe, cell), add)
     :address(face, apex, west, east) => print_address(globe, Spot { face, apex, west, east }, add)
     :walk(cell, heading, step_count, walk) => {
-      world = read_world(globe, walk.sea?.path())
+      world = read_world(globe, walk.sea)
       start = Pose { cell: land_at(world, cell), heading }
       return print_walk(world, start, step_count, walk.veer, add)
     }
     :distance(from, to, options) => {
-      world = read_world(globe, options.sea?.path())
+      world = read_world(globe, options.sea)
       return print_distance(world, land_at(world, from), land_at(world, to), add)
     }
     :path(from, to, options) => {
-      world = read_world(globe, options.sea?.path())
+      world = read_world(globe, options.sea)
       return print_path(world, land_at(world, from), land_at(world, to), add)
     }
     :ring(cell, radius, options) => {
-      world = read_world(globe, options.sea?.path())
+      world = read_world(globe, options.sea)
       print_ring(world, land_at(world, cell), radius, add)
     }
     :starts(players, options) => {
-      world = read_world(globe, options.sea?.path())
+      world = read_world(globe, options.sea)
       return print_starts(world, players, options, add)
     }
     :land(players, options) => {
       check_size(globe, "land")
-      return print_land(read_world(globe, options.sea?.path()), players, options.tolerance, add)
+      return print_land(read_world(globe, options.sea), players, options.tolerance, add)
     }
-    :map(options) => print_map(read_world(globe, options.sea?.path()), add)
+    :map(options) => print_map(read_world(globe, options.sea), add)
   }
 
   0

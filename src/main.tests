@@ -337,7 +337,7 @@ test "a word that's no address is refused, with its line" with scenarios {
   word = each("42", "-1", "4,5", "4.0", "9~", "sea", "9223372036854775808")
   with_tool(() => {
     expect run_with_sea("2 walk 0 e 1", "# coast\n\n12 {word} 13\n99\n")
-      == refused("line 3 of the sea: there's no cell {word}: addresses run from 0 to 41")
+      == refused("line 3 of sea.txt: there's no cell {word}: addresses run from 0 to 41")
   })
 }
 
@@ -392,6 +392,17 @@ test "a good sea file doesn't excuse a bad one before it" with scenarios {
       == refused(`can't read the sea: "lost.txt": no such file or folder`)
     expect run_command("2 path 0 41 --sea b.txt --sea a.txt")
       == refused("line 3 of b.txt: there's no cell x: addresses run from 0 to 41")
+  })
+}
+
+test "a sea file is reported by the name given" with scenarios {
+  name = each("./a.txt", "maps/./a.txt", "../maps/./a.txt", `maps\a.txt`, `the "é" sea`)
+  with_tool(() => {
+    expect run_command("2 map --sea '{name}'")
+      == refused("can't read the sea: \"{name}\": no such file or folder")
+    write_file("a.txt", "x")
+    expect run_command("2 map --sea ./a.txt")
+      == refused("line 1 of ./a.txt: there's no cell x: addresses run from 0 to 41")
   })
 }
 
@@ -480,7 +491,7 @@ test "a distance goes around the sea, if there's a way" with scenarios {
     expect run_with_sea("2 distance 0 41", equator)
       == CommandResult { exit_code: 1, stderr: "hexglobe: no route over land from 0 to 41\n" }
     expect run_with_sea("2 distance 0 1", "# coast\n4 5\n12 42 13\n")
-      == refused("line 3 of the sea: there's no cell 42: addresses run from 0 to 41")
+      == refused("line 3 of sea.txt: there's no cell 42: addresses run from 0 to 41")
   })
 }
 

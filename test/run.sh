@@ -55,6 +55,13 @@ expect "$("$PROGRAM" 1000 ring 0 2500 --sea pole.txt | cksum)" \
 expect "$(cat equator.txt | "$PROGRAM" 1000 distance 0 10000001 --sea /dev/stdin 2>&1)" \
   "hexglobe: no route over land from 0 to 10000001"
 
+# It may be split among thousands of files, and a pipe.
+mkdir pieces
+tail -n +2 equator.txt | split -l 2 -a 4 - pieces/
+pieces=$(printf ' --sea %s' pieces/*)
+expect "$(head -n 1 equator.txt | "$PROGRAM" 1000 path 0 10000001 --sea /dev/stdin $pieces 2>&1)" \
+  "hexglobe: no route over land from 0 to 10000001"
+
 # Eight players, of whom four are on each side of it.
 players="0 1000 2001000 4001000 10000001 1001000 3001000 5001000"
 expect "$("$PROGRAM" 1000 starts $players --tolerance 2000 --sea equator.txt | tail -n 1)" \
