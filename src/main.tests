@@ -733,6 +733,24 @@ test "no other command takes --nearest" with scenarios {
   })
 }
 
+test "no option is replaced by a later one" with scenarios {
+  (question, option, values) = each(
+    ("starts 0 1 41", "--tolerance", ["0", "9"]),
+    ("starts 0 1 41", "--nearest", ["1", "2"]),
+    ("land 0 1 41", "--tolerance", ["0", "9"]),
+    ("walk 1 ne 2", "--veer", ["left", "right"]),
+  )
+  with_tool(() => {
+    expected = refused("{option} was given twice (see --help)")
+    last = values[1]
+    for first in [values[0], last, "abc"] {
+      expect run_command("2 {question} {option} {first} {option} {last}") == expected
+      expect run_with_sea("2 {question} {option}={first} --sea sea.txt {option} {last}", "4")
+        == expected
+    }
+  })
+}
+
 test "the map marks the sea, and its key explains the mark" with scenarios {
   with_tool(() => {
     expect run_with_sea("1 map", "1 4 11") == printed("""
