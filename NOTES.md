@@ -23,6 +23,7 @@
     Starts are never even while one of those spreads is above the tolerance.
 13. A cell is sea exactly when some file lists it outside a comment. How the list is split among
     files, and their order, change no answer.
+14. No option is silently replaced by a later one.
 
 ## Other rules
 - A size is at most 960,383,883, the last whose addresses fit in 63 bits.

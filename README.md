@@ -46,6 +46,8 @@ Each is written `hexglobe SIZE COMMAND`.
 
 The exit code is 1 for an uneven verdict, no route, or a walk that was cut short, and 2 for a bad
 command line or sea file. It's 101 if the answer couldn't be written, as on a full disk.
+Only `--sea` may be repeated. A second `--nearest`, `--tolerance` or `--veer` is refused, even with
+the same value.
 
 **Headings** are `ne`, `e`, `se`, `sw`, `w` and `nw`, as the map shows them. Crossing any of the
 cuts A to J changes a heading's name, though the walker doesn't turn. At a pole, ask `neighbors`,

@@ -341,7 +341,7 @@ fn main() -> u8 {
   claim never uses Stdout except [io.with_stdout, cli.read, cli.report]
   claim if io.with_stdout failed _ { result >= 2 }
 
-  options = cli.read<Options>("hexglobe") catch e { return cli.report(e) }
+  options = cli.read<Options>("hexglobe", reject_repeats: true) catch e { return cli.report(e) }
   var exit_code: u8 = 0
   io.with_stdout(add => {
     exit_code = answer(Globe { size: options.size }, options.command, add)
