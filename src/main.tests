@@ -544,14 +544,48 @@ test "a player who can reach fewer rivals is uneven at any tolerance" with scena
   })
 }
 
-test "players who are all cut off alike are even" with scenarios {
+test "starts are uneven if no player can reach a rival" with scenarios {
+  tolerance = each("", "--tolerance 9", "--tolerance {Int.max_value()}")
+  nearest = each("", "--nearest 1", "--nearest 5")
   with_tool(() => {
-    expect run_with_sea("2 starts 0 41", equator) == printed("""
+    expect run_with_sea("2 starts 0 41 {tolerance} {nearest}", equator) == CommandResult {
+      exit_code: 1,
+      stdout: """
+        steps to rivals, nearest first:
+        cell 0   -
+        cell 41  -
+        spread   0
+        uneven: no player can reach a rival
+
+        """,
+    }
+  })
+}
+
+test "two pairs on two islands can be even" with scenarios {
+  with_tool(() => {
+    expect run_with_sea("2 starts 0 2 41 6", equator) == printed("""
       steps to rivals, nearest first:
-      cell 0   -
-      cell 41  -
-      spread   0
+      cell 0   2  -  -
+      cell 2   2  -  -
+      cell 41  2  -  -
+      cell 6   2  -  -
+      spread   0  0  0
       even: no spread is above 0 steps
+      """)
+  })
+}
+
+test "land can be even with an island for each player" with scenarios {
+  with_tool(() => {
+    expect run_with_sea("2 land 0 41", equator) == printed("""
+      cell 0: 16
+      cell 41: 16
+      shared: 0
+      unreached: 0
+      sea: 10
+      spread: 0
+      even: the spread is not above 0 cells
       """)
   })
 }
