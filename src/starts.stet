@@ -155,6 +155,24 @@ pub proof fn nearest_keeps_the_first_columns(
   claim if nearest >= starts.size - 1 { near.verdict == full.verdict }
 }
 
+// Even starts make a game: every player has a rival whose army theirs can meet.
+pub proof fn everybody_can_meet_a_rival(
+  world: World,
+  starts: [Cell],
+  tolerance: StepCount,
+  nearest: RivalCount?,
+  player: Size,
+) {
+  require starts.size >= 2, player < starts.size, every start in starts { world.is_land(start) }
+  claim if judge(world, starts, tolerance, nearest).is_even() {
+    any rival in 0..starts.size {
+      rival != player and distance(world, starts[player], starts[rival]) is not none
+    }
+  }
+
+  nearest_rival_is_first(world, starts, player)
+}
+
 // If starts are called even, nobody has a rival on their doorstep while another player has room.
 pub proof fn nobody_is_crowded_alone(
   world: World,
