@@ -1,9 +1,7 @@
 # Notes
 
 ## Open questions about the spec
-- Should `--nearest` also excuse a further rival who can't be reached? Its ticket only excuses the
-  number of steps, and doesn't name rule 11, so that rule stands. Two players on one island and
-  three on another are uneven with `--nearest 1`, even if the one spread shown is 0.
+None.
 
 ## Rules that must always hold
 1. Every cell has one address, even on a seam, and every address is one cell.
@@ -18,7 +16,8 @@
 9. Nothing sets foot in the sea, and an empty sea changes no answer.
 10. `land` counts every cell exactly once: in one player's share, or as shared, unreached or sea. No
     player gets a cell that a rival reaches as soon.
-11. Starts are never even while one player can reach more rivals than another, even with `--nearest`.
+11. Starts are never even unless every player can reach a rival, and all can reach equally many.
+    `--nearest` never excuses a rival who can't be reached.
 12. The columns that `--nearest N` shows are exactly the first N of the full table, spreads included.
     Starts are never even while one of those spreads is above the tolerance.
 13. A cell is sea exactly when some file lists it outside a comment. How the list is split among
@@ -50,9 +49,9 @@
   from 1 in each file, with blank lines and comments.
 - A walk only stops for a sea cell that it would step into, so one whose steps end on the shore
   succeeds. A pentagon at sea stops it as any sea cell does.
-- Players who each reach equally many rivals can be even, though they're on different islands. So
-  are players who can reach nobody.
-- If every spread that `--nearest` shows is within the tolerance, but rule 11 makes the starts uneven,
+- Players who each reach equally many rivals can be even, though they're on different islands, so
+  long as that's one rival or more.
+- If every spread that `--nearest` shows is within the tolerance, but the players' reach is unequal,
   the verdict is `uneven: some players can reach more rivals than others`.
 - Like a tolerance, the N of `--nearest` is refused as out of range if it doesn't fit in 63 bits.
 - A verdict writes a tolerance of 1,000 or more with commas. Counts and addresses have none.

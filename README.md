@@ -62,8 +62,8 @@ walk stops there unless you add `--veer left` or `--veer right`.
 
 **Starts** are even if all players are as far from their nearest rival, as far from their second
 nearest, and so on. A spread is how much they differ, and `--tolerance STEPS` allows some. Even
-means fair, and not far apart: any two players are even, and so are three who all touch. The table
-shows how close they are.
+means fair, and not far apart: any two players who can reach each other are even, and so are three
+who all touch. The table shows how close they are.
 
     $ hexglobe 2 starts 0 6 22 --tolerance 1
     steps to rivals, nearest first:
@@ -172,6 +172,10 @@ than others, a spread is `-` too, and no tolerance makes that even. Nor does `--
 hides that column and the spreads that it shows are fine, the verdict is
 `uneven: some players can reach more rivals than others`.
 
+If nobody can reach anybody, the verdict is `uneven: no player can reach a rival`, whatever
+`--tolerance` and `--nearest` are. Two pairs on two islands can still be even. For a game with an
+island for each player, use `land`, which compares the islands' sizes.
+
 `--sea` and `land` work up to size 1,000. There a search takes about a second and 120 MB. `starts`
 makes one for each player, so eight take about 5 seconds. The other commands make one at most.
 
@@ -196,11 +200,12 @@ These are proved for every size, or up to size 1,000 for the sea and the shares:
 - `starts` finds each player's true distance to every rival they can reach, nearest first. A
   column's spread is the most that two players differ in it. It's `-` if only some players reach
   that many rivals, and 0 if none do.
-- Starts are even exactly when no spread is `-` or above the tolerance, and every player can reach
-  equally many rivals.
+- Starts are even exactly when no spread is `-` or above the tolerance, every player can reach a rival,
+  and all can reach equally many. The verdict is that no player can reach a rival exactly when none
+  can.
 - With `--nearest N`, the spreads are exactly the first N of the full table, and no others are
-  judged. Every player must still reach equally many rivals. If N covers every rival, the verdict is
-  the same as without it.
+  judged. Every player must still reach a rival, and all equally many. If N covers every rival, the
+  verdict is the same as without it.
 - If starts are even, nobody is more crowded than the tolerance allows. Say that it's 2, and one
   player has three rivals within 10 steps. Then every player has at least three within 12. With
   `--nearest N`, that holds for up to N rivals.

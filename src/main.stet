@@ -258,6 +258,7 @@ fn print_starts(world: World, players: Players, options: Starts, add: Output) ->
     :even => add("even: no spread is above {tolerance}\n")
     :wide_spread => add("uneven: a spread is above {tolerance}\n")
     :unequal_reach => add("uneven: some players can reach more rivals than others\n")
+    :no_reach => add("uneven: no player can reach a rival\n")
   }
 
   if spacing.is_even() { 0 } else { 1 }

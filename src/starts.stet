@@ -10,6 +10,7 @@ pub type Verdict =
   | even
   | wide_spread    // a spread is none, or above the tolerance
   | unequal_reach  // no spread is, but some players can reach more rivals than others
+  | no_reach       // no player can reach a rival
 
 pub data Spacing {
   // For each player, the steps to each rival that they can reach, nearest first.
@@ -62,12 +63,15 @@ pub fn judge(
   claim (result.verdict != :wide_spread)
     == every spread in result.spreads { spread is some(steps) and steps <= tolerance }
 
+  claim (result.verdict == :no_reach) == every steps in result.rivals { steps.is_empty() }
+
   // A full table always shows why it's uneven.
   claim if result.spreads.size == starts.size - 1 { result.verdict != :unequal_reach }
 
   claim result.is_even() == every a in result.rivals {
     every b in result.rivals {
       a.size == b.size
+        and a.size > 0
         and every rank in 0..min(a.size, nearest else a.size) { a[rank] - b[rank] <= tolerance }
     }
   }
@@ -79,7 +83,9 @@ pub fn judge(
     if rivals.any(steps => rank < steps.size) { none } else { some(0) }
   })
 
-  verdict: Verdict = if not spreads.all(spread => spread is some(steps) and steps <= tolerance) {
+  verdict: Verdict = if rivals.all(steps => steps.is_empty()) {
+    :no_reach
+  } else if not spreads.all(spread => spread is some(steps) and steps <= tolerance) {
     :wide_spread
   } else if rivals.all(steps => steps.size == rivals[0].size) {
     :even

@@ -7,6 +7,9 @@ type Tolerance = Int where 0 <= it <= 3
 // With the first two players, that's one for each of the 42 cells at size 2.
 type MorePlayers = List<u8> where it.size <= 40
 
+// With few players, it's likelier that each is alone on an island.
+type FewPlayers = List<u8> where 2 <= it.size <= 6
+
 fn cells_at(globe: Globe, addresses: [Int]) -> List<Cell> {
   addresses.map(address => globe.cell(address) else panic("it's in range"))
 }
@@ -58,7 +61,7 @@ test "the verdict matches a search of the model" (
 
 test "the verdict over land matches a search of the model" (
   coasts: Coasts,
-  picks: [u8; 5],
+  picks: FewPlayers,
   tolerance: Tolerance,
 ) {
   globe = Globe { size: coasts.size }
@@ -83,8 +86,12 @@ test "the verdict over land matches a search of the model" (
   starts = positions.map(i => real_cell(globe, model[i]))
   world = real_world(globe, model, sea)
   is_even = spreads.all(spread => spread is some(steps) and steps <= tolerance)
-  expect judge(world, starts, tolerance)
-    == Spacing { rivals: expected, spreads, verdict: if is_even { :even } else { :wide_spread } }
+  nobody_meets = expected.sum(steps => steps.size) == 0
+  expect judge(world, starts, tolerance) == Spacing {
+    rivals: expected,
+    spreads,
+    verdict: if nobody_meets { :no_reach } else if is_even { :even } else { :wide_spread },
+  }
 
   for nearest in 1..=positions.size {
     shown = spreads.first_items(nearest)
@@ -94,6 +101,7 @@ test "the verdict over land matches a search of the model" (
       verdict = :wide_spread
     }
 
+    if nobody_meets { verdict = :no_reach }
     expect judge(world, starts, tolerance, nearest)
       == Spacing { rivals: expected, spreads: shown, verdict }
   }
