@@ -333,6 +333,23 @@ test "a sea file has addresses, white space and comments" with scenarios {
   })
 }
 
+test "a CR alone ends a line, and so a comment" with scenarios {
+  with_tool(() => {
+    expect run_with_sea("2 distance 0 41", "# equator\r4 5 12 13 20 21 28 29 36 37\r")
+      == CommandResult { exit_code: 1, stderr: "hexglobe: no route over land from 0 to 41\n" }
+
+    write_file("a.txt", "4\n5\n")
+    write_file("b.txt", "# lakes\r12 13\r\n20 x\n")
+    write_file("c.txt", "y\n")
+    expect run_command("2 distance 0 41 --sea a.txt --sea b.txt --sea c.txt")
+      == refused("line 3 of b.txt: there's no cell x: addresses run from 0 to 41")
+
+    // These are CR, CR LF, LF, CR and CR.
+    expect run_with_sea("2 distance 0 41", "\r\r\n\n\r\rx\r")
+      == refused("line 6 of sea.txt: there's no cell x: addresses run from 0 to 41")
+  })
+}
+
 test "a word that's no address is refused, with its line" with scenarios {
   word = each("42", "-1", "4,5", "4.0", "9~", "sea", "9223372036854775808")
   with_tool(() => {
