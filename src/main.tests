@@ -426,7 +426,14 @@ test "a sea file is reported by the name given" with scenarios {
 // A sea for a globe of size 2, spread over files and lines. It's small enough to leave some land.
 type Address = Int where 0 <= it < 42
 type Addresses = List<Address> where it.size <= 3
-data SeaLine { listed: Addresses, comment: Addresses? }
+
+table LineEnd | text: Str {
+  lf          | "\n"
+  cr_lf       | "\r\n"
+  cr          | "\r"
+}
+
+data SeaLine { listed: Addresses, comment: Addresses?, end: LineEnd }
 type SeaLines = List<SeaLine> where it.size <= 4
 type SeaFiles = List<SeaLines> where it.size <= 4
 
@@ -437,7 +444,8 @@ fn sea_text(lines: SeaLines) -> Text {
   for line in lines {
     text.add(spaced(line.listed))
     if line.comment is some(cells) { text.add("#{spaced(cells)}") }
-    text.add("\n")
+    if text.ends_with("\r") and line.end == :lf { text.add(" ") }  // Or they'd make one CR LF.
+    text.add(line.end.text)
   }
 
   text
