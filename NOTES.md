@@ -21,7 +21,7 @@ None.
 12. The columns that `--nearest N` shows are exactly the first N of the full table, spreads included.
     Starts are never even while one of those spreads is above the tolerance.
 13. A cell is sea exactly when some file lists it outside a comment. How the list is split among
-    files, and their order, change no answer.
+    files, their order and their line ends change no answer.
 14. No option is silently replaced by a later one.
 
 ## Other rules
@@ -42,7 +42,7 @@ None.
 - Two players on the same cell are refused, by `starts` and by `land`.
 - `--sea` is refused above size 1,000 even if its file is empty, and so is `land` with no sea.
 - In a sea file, an address is written as on the command line, so `007` is 7. A `#` begins a comment
-  even straight after an address. White space is ASCII's, and lines end with LF or CR LF.
+  even straight after an address. White space is ASCII's.
 - Of the sea files that can't be read or have a bad word, only the first in the order given is
   reported, by the name given.
 - Only the first bad word of that file is named, with its place, as in `line 3 of a.txt`. Lines count

@@ -103,8 +103,9 @@ million. It's also held in memory: 18 million cells take 3 seconds and 0.8 GB.
 
 `distance`, `path`, `ring`, `walk`, `starts`, `land` and `map` take `--sea FILE`, any number of times.
 A file lists addresses, separated by white space, so `ring`'s output will do. A `#` begins a
-comment. A cell is sea if any of the files lists it, and overlaps count once. Every other cell is
-land, and steps go only from land to land. A question about a cell at sea is refused.
+comment, which runs to the end of its line. LF, CR LF and CR alone each end one line, in any mix. A
+cell is sea if any of the files lists it, and overlaps count once. Every other cell is land, and
+steps go only from land to land. A question about a cell at sea is refused.
 
 Here a designer floods most of the equator, which makes a trip of two steps into one of eight.
 

@@ -103,9 +103,12 @@ fn read_world(globe: Globe, sea: [cli.File]) -> World {
 fn read_sea(edit world: World, file: cli.File) {
   check_size(world.globe, "--sea")
   var line_number = 0
-  io.reader(file.path()).each_line(line => {
-    line_number += 1
-    sea_file.read_line(edit world, line)
+  io.reader(file.path()).each_line(lines => {
+    // `each_line` ends a line at LF or CR LF, but not at a CR alone.
+    for line in lines.split('\r') {
+      line_number += 1
+      sea_file.read_line(edit world, line)
+    }
   }) catch e {
     fail BadQuestion {
       message: match e {

@@ -81,6 +81,13 @@ expect "$("$PROGRAM" 1000 land 0 10000001 --sea flood.txt | head -n 5 | paste -s
 expect "$("$PROGRAM" 1000 map --sea flood.txt | tr -s ' *-' '\n' | grep -cx '[0-9][0-9]*~')" \
   10000000
 
+# It's read in pieces, and its lines are counted alike wherever a piece ends.
+for end in '\r' '\r\n'; do
+  awk -v ORS="$end" '{ print $0 "#" } END { print "x" }' flood.txt > ends.txt
+  expect "$("$PROGRAM" 1000 map --sea ends.txt 2>&1)" \
+    "hexglobe: line 10000001 of ends.txt: there's no cell x: addresses run from 0 to 10000001"
+done
+
 # Output that can't be written is an error.
 expect_loss_reported() {
   code=0
