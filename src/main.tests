@@ -358,6 +358,18 @@ test "a word that's no address is refused, with its line" with scenarios {
   })
 }
 
+test "a list with commas isn't repeated in full" with scenarios {
+  list = List.filled_by(30, i => "{i + 1}").join(",")
+  shown = "1,2,3,4,5,6,7,8,9,10,11,12,13,14,15,16,1..."
+  with_tool(() => {
+    expect run_with_sea("2 distance 0 41", "{list}\n")
+      == refused("line 1 of sea.txt: there's no cell {shown}: addresses run from 0 to 41")
+
+    // Only the message is cut short.
+    expect run_with_sea("2 distance 0 41", 41.zero_pad(50)) == refused("cell 41 is at sea")
+  })
+}
+
 test "a sea file that can't be read is refused" with scenarios {
   with_tool(() => {
     expect run_command("2 walk 0 e 1 --sea lost.txt")
