@@ -370,6 +370,33 @@ test "a list with commas isn't repeated in full" with scenarios {
   })
 }
 
+type Glyph = ascii | two_bytes | three_bytes | four_bytes | control | not_utf8
+
+// Returns what a file holds, and how a message shows it.
+fn Glyph.forms(self) -> (List<u8>, Text) {
+  match self {
+    :ascii => ([','], ",")
+    :two_bytes => (concat(["é"]), "é")
+    :three_bytes => (concat(["海"]), "海")
+    :four_bytes => (concat(["🌊"]), "🌊")
+    :control => ([0x1b], `\x1b`)
+    :not_utf8 => ([0xff], "\u{fffd}")
+  }
+}
+
+test "a bad word is shown whole up to 40 characters, and otherwise cut there" (pattern: [Glyph; 7])
+    with scenarios {
+  with_tool(() => {
+    for length in [1, 39, 40, 41, 44, 1000] {
+      word = List.filled_by(length, i => pattern[i % 7].forms())
+      var shown = word.first_items(40).map(forms => forms.1).join("")
+      if length > 40 { shown.add("...") }
+      expect run_with_sea("2 map", concat(["4 ", word.flat_map(forms => forms.0), " 5"]))
+        == refused("line 1 of sea.txt: there's no cell {shown}: addresses run from 0 to 41")
+    }
+  })
+}
+
 test "a sea file that can't be read is refused" with scenarios {
   with_tool(() => {
     expect run_command("2 walk 0 e 1 --sea lost.txt")
