@@ -47,6 +47,8 @@ None.
   reported, by the name given.
 - Only the first bad word of that file is named, with its place, as in `line 3 of a.txt`. Lines count
   from 1 in each file, with blank lines and comments.
+- A bad word of more than 40 characters is shown as its first 40 and `...`. A character is a Unicode
+  code point. Bytes that aren't UTF-8 are shown, and counted, as replacement characters.
 - A walk only stops for a sea cell that it would step into, so one whose steps end on the shore
   succeeds. A pentagon at sea stops it as any sea cell does.
 - Players who each reach equally many rivals can be even, though they're on different islands, so

@@ -113,7 +113,7 @@ fn read_sea(edit world: World, file: cli.File) {
     fail BadQuestion {
       message: match e {
         NotAnAddress(bad) =>
-          "line {line_number} of {file.text()}: {no_such_cell(world.globe, bad.word)}"
+          "line {line_number} of {file.text()}: {no_such_cell(world.globe, bad.excerpt)}"
         // The error's own path may be tidied or escaped, so it isn't always the name given.
         io.Error(failure) => "can't read the sea: \"{file.text()}\": {failure.reason}"
       },

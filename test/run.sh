@@ -88,6 +88,12 @@ for end in '\r' '\r\n'; do
     "hexglobe: line 10000001 of ends.txt: there's no cell x: addresses run from 0 to 10000001"
 done
 
+# With commas it's one bad word, of 79 MB.
+paste -s -d , flood.txt > commas.txt
+shown=1,2,3,4,5,6,7,8,9,10,11,12,13,14,15,16,1...
+expect "$("$PROGRAM" 1000 distance 0 10000001 --sea commas.txt 2>&1 | head -c 1000)" \
+  "hexglobe: line 1 of commas.txt: there's no cell $shown: addresses run from 0 to 10000001"
+
 # Output that can't be written is an error.
 expect_loss_reported() {
   code=0
