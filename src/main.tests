@@ -190,6 +190,17 @@ test "starts need two players, on different cells" with scenarios {
   })
 }
 
+test "the help says that starts and land take two or more cells" with scenarios {
+  command = each("starts", "land")
+  with_tool(() => {
+    expect run_command("--help").stdout.lines().any(line => {
+      line.words().first() == command and line.contains("two or more")
+    })
+
+    expect run_command("2 {command} --help").stdout.contains("two or more")
+  })
+}
+
 test "the map of the smallest globe" with scenarios {
   with_tool(() => {
     expect run_command("1 map") == printed("""
