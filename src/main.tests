@@ -201,6 +201,23 @@ test "the help says that starts and land take two or more cells" with scenarios 
   })
 }
 
+test "what the help shows in brackets is optional, unless it says how many" with scenarios {
+  with_tool(() => {
+    for line in run_command("--help").stdout.lines().filter(line => line.contains("[")) {
+      command = line.words().first() else panic("the line isn't blank")
+      fewest = [0, 1, 2, 3].first_where(count => {
+        run_command("2 {command} {spaced(List.filled_by(count, cell => cell))}").exit_code != 2
+      }) else panic("{command} takes no list of cells")
+
+      if fewest == 0 { continue }
+
+      rule = "{["one", "two", "three"][fewest - 1]} or more"
+      expect line.contains(rule)
+      expect run_command("2 {command} --help").stdout.contains(rule)
+    }
+  })
+}
+
 test "the map of the smallest globe" with scenarios {
   with_tool(() => {
     expect run_command("1 map") == printed("""
