@@ -31,8 +31,8 @@ type Command =
   | distance(from: Int, to: Int, Sea)  // count the fewest steps between two cells
   | path(from: Int, to: Int, Sea)  // list the cells and headings of a shortest path
   | ring(cell: Int, steps: StepCount, Sea)  // list the cells that are exactly so many steps away
-  | starts(cells: Players, Starts)  // check how evenly the players' starting cells are spaced
-  | land(cells: Players, Land)  // count the land that is nearest to each player
+  | starts(cells: Players, Starts)  // check how evenly two or more starting cells are spaced
+  | land(cells: Players, Land)  // count the land that is nearest to each of two or more cells
   | map(Sea)  // print the globe unfolded, with labels on the edges that join
 
 type Players = List<Int> where it.size >= 2, "must list two cells or more"
