@@ -38,23 +38,23 @@ type Command =
 type Players = List<Int> where it.size >= 2, "must list two cells or more"
 
 data Sea {
-  sea: List<cli.File>,  // a file that lists cells at sea. Give as many as you like
+  sea: List<cli.File>,  // a file that lists cells at sea
 }
 
 data Walk {
   veer: Side?,          // bear this way at each pentagon, instead of stopping
-  sea: List<cli.File>,  // a file that lists cells at sea. Give as many as you like
+  sea: List<cli.File>,  // a file that lists cells at sea
 }
 
 data Starts {
   tolerance: StepCount = 0,  // the widest spread that still counts as even
   nearest: RivalCount?,      // judge only the steps to each player's N nearest rivals
-  sea: List<cli.File>,       // a file that lists cells at sea. Give as many as you like
+  sea: List<cli.File>,       // a file that lists cells at sea
 }
 
 data Land {
   tolerance: CellCount = 0,  // the widest spread that still counts as even
-  sea: List<cli.File>,       // a file that lists cells at sea. Give as many as you like
+  sea: List<cli.File>,       // a file that lists cells at sea
 }
 
 Options is cli.Cli { size as "SIZE", command as "COMMAND" }
