@@ -99,6 +99,9 @@ With no sea, a distance needs no search, so it's instant at any size. A ring tak
 proportion to its radius, even if it has few cells: the far pole alone takes 6 seconds at size 10
 million. It's also held in memory: 18 million cells take 3 seconds and 0.8 GB.
 
+The memory that `starts` takes grows with the square of the number of players, even with
+`--nearest`: 5,000 players take 0.3 GB, and 10,000 take 1.4 GB.
+
 ## The sea, and shares of the land
 
 `distance`, `path`, `ring`, `walk`, `starts`, `land` and `map` take `--sea FILE`, any number of times.
@@ -201,9 +204,9 @@ These are proved for every size, or up to size 1,000 for the sea and the shares:
 - `starts` finds each player's true distance to every rival they can reach, nearest first. A
   column's spread is the most that two players differ in it. It's `-` if only some players reach
   that many rivals, and 0 if none do.
-- Starts are even exactly when no spread is `-` or above the tolerance, every player can reach a rival,
-  and all can reach equally many. The verdict is that no player can reach a rival exactly when none
-  can.
+- Starts are even exactly when no spread is `-` or above the tolerance, every player can reach a
+  rival, and all can reach equally many. The verdict is that no player can reach a rival exactly
+  when none can.
 - With `--nearest N`, the spreads are exactly the first N of the full table, and no others are
   judged. Every player must still reach a rival, and all equally many. If N covers every rival, the
   verdict is the same as without it.
@@ -222,13 +225,16 @@ These are proved for every size, or up to size 1,000 for the sea and the shares:
 
 Apart from that last rule, the proofs are about working out an answer, and not about reading the
 question or printing. For a walk or a path, they cover one step at a time. These are only tested:
-- Reading the command line, refusing bad questions, and going from step to step.
+- Reading the command line, refusing bad questions and repeated options, the help, and going from
+  step to step.
 - The exit code for a verdict, for no route, and for a walk that was cut short.
 - Printing, which includes cutting each player's row to N columns for `--nearest`. What `locate`,
   `address`, `distance`, `ring` and `walk` print is compared with a separate, plain model up to size
   4 with no sea. The other commands, and these with a sea, are compared with examples.
-- Reading the sea file, that an empty one changes nothing that's printed, and that a walk stops at
-  the shore.
+- Reading the sea files. Tests draw seas that are split among files, with comments and any mix of
+  line ends. They check that just the listed cells are sea, that the first bad file is the one
+  reported, and how its bad word is shown.
+- That an empty sea changes nothing that's printed, and that a walk stops at the shore.
 - That each command notices a full disk, stops there, and exits with 101.
 - Drawing the map, and so where each letter is printed. Tests read it back, and check that it shows
   every cell, that each edge is traced and each cut labeled twice, that headings point as they're
