@@ -7,13 +7,17 @@ import ./faces { Face, Spot }
 import ./flat_map
 import ./globe { Cell, Globe, GlobeSize }
 import ./lattice { Heading, StepCount }
+import ./questions {
+  BadQuestion, cell_at_spot, check_searchable, existing_cell, land_cell, no_such_cell,
+  starting_cells, starting_pose,
+}
 import ./routes { Routes }
 import ./sea_file { NotAnAddress }
 import ./shares { CellCount }
 import ./starts { RivalCount }
 import ./steps { Pose }
 import ./walks { Side }
-import ./world { World, max_searched_size }
+import ./world { World }
 
 // Answers questions about a globe of hexagons and twelve pentagons.
 data Options {
@@ -67,31 +71,8 @@ Starts is cli.Cli {
 
 Land is cli.Cli { tolerance as "--tolerance CELLS", sea as "--sea FILE" }
 
-// A question that makes no sense on this globe.
-type BadQuestion { message: Text }
-
 // Adds text to the answer, and fails once any of it has been lost.
 type Output = fn([u8]) fails io.Error
-
-fn no_such_cell(globe: Globe, name: Str) -> Text {
-  "there's no cell {name}: addresses run from 0 to {globe.cell_count() - 1}"
-}
-
-fn cell_at(globe: Globe, address: Int) -> Cell {
-  globe.cell(address) else fail BadQuestion { message: no_such_cell(globe, "{address}") }
-}
-
-fn land_at(world: World, address: Int) -> Cell {
-  cell = cell_at(world.globe, address)
-  if not world.is_land(cell) { fail BadQuestion { message: "cell {address} is at sea" } }
-  cell
-}
-
-fn check_size(globe: Globe, feature: Str) {
-  if globe.size > max_searched_size {
-    fail BadQuestion { message: "{feature} only works up to size {max_searched_size}" }
-  }
-}
 
 // A cell is sea if any of the files lists it, so with no file, the world is all land.
 fn read_world(globe: Globe, sea: [cli.File]) -> World {
@@ -101,7 +82,7 @@ fn read_world(globe: Globe, sea: [cli.File]) -> World {
 }
 
 fn read_sea(edit world: World, file: cli.File) {
-  check_size(world.globe, "--sea")
+  check_searchable(world.globe, "--sea")
   var line_number = 0
   io.reader(file.path()).each_line(lines => {
     // `each_line` ends a line at LF or CR LF, but not at a CR alone.
@@ -153,13 +134,7 @@ fn print_spots(globe: Globe, cell: Cell, add: Output) {
   }
 }
 
-fn print_address(globe: Globe, spot: Spot, add: Output) {
-  if not spot.is_on(globe) {
-    fail BadQuestion { message: "the weights must be 0 or more, and add up to {globe.size}" }
-  }
-
-  add("{globe.address(spot.cell(globe))}\n")
-}
+fn print_address(globe: Globe, cell: Cell, add: Output) { add("{globe.address(cell)}\n") }
 
 fn print_pose(globe: Globe, pose: Pose, add: Output) {
   add("{globe.address(pose.cell)} {pose.heading.name}\n")
@@ -168,11 +143,6 @@ fn print_pose(globe: Globe, pose: Pose, add: Output) {
 // Returns the exit code, which is 1 if a pentagon or the sea cut the walk short.
 fn print_walk(world: World, start: Pose, step_count: StepCount, veer: Side?, add: Output) -> u8 {
   globe = world.globe
-  if not steps.can_step(globe, start) {
-    address = globe.address(start.cell)
-    fail BadQuestion { message: "cell {address} is a pentagon, with no {start.heading.name} side" }
-  }
-
   var pose = start
   print_pose(globe, pose, add)
   for done in 0..step_count {
@@ -226,18 +196,6 @@ fn print_path(world: World, from: Cell, to: Cell, add: Output) -> u8 {
 
 fn print_ring(world: World, center: Cell, radius: StepCount, add: Output) {
   for cell in Routes(world, center).ring(radius) { add("{world.globe.address(cell)}\n") }
-}
-
-fn starting_cells(world: World, players: Players) -> List<Cell> {
-  var cells = List<Cell>(), taken = Set<Int>()
-  for address in players {
-    cells.push(land_at(world, address))
-    if not taken.add(address) {
-      fail BadQuestion { message: "two players start on cell {address}" }
-    }
-  }
-
-  cells
 }
 
 // Returns the exit code, which is 1 if the starts are uneven.
@@ -300,33 +258,34 @@ fn print_map(world: World, add: Output) {
 fn answer(globe: Globe, command: Command, add: Output) -> u8 {
   match command {
     :info => print_info(globe, add)
-    :neighbors(cell) => print_neighbors(globe, cell_at(globe, cell), add)
+    :neighbors(cell) => print_neighbors(globe, existing_cell(globe, cell), add)
     :cells => print_cells(globe, add)
-    :locate(cell) => print_spots(globe, cell_at(globe, cell), add)
-    :address(face, apex, west, east) => print_address(globe, Spot { face, apex, west, east }, add)
+    :locate(cell) => print_spots(globe, existing_cell(globe, cell), add)
+    :address(face, apex, west, east) =>
+      print_address(globe, cell_at_spot(globe, Spot { face, apex, west, east }), add)
     :walk(cell, heading, step_count, walk) => {
       world = read_world(globe, walk.sea)
-      start = Pose { cell: land_at(world, cell), heading }
+      start = starting_pose(world, cell, heading)
       return print_walk(world, start, step_count, walk.veer, add)
     }
     :distance(from, to, options) => {
       world = read_world(globe, options.sea)
-      return print_distance(world, land_at(world, from), land_at(world, to), add)
+      return print_distance(world, land_cell(world, from), land_cell(world, to), add)
     }
     :path(from, to, options) => {
       world = read_world(globe, options.sea)
-      return print_path(world, land_at(world, from), land_at(world, to), add)
+      return print_path(world, land_cell(world, from), land_cell(world, to), add)
     }
     :ring(cell, radius, options) => {
       world = read_world(globe, options.sea)
-      print_ring(world, land_at(world, cell), radius, add)
+      print_ring(world, land_cell(world, cell), radius, add)
     }
     :starts(players, options) => {
       world = read_world(globe, options.sea)
       return print_starts(world, players, options, add)
     }
     :land(players, options) => {
-      check_size(globe, "land")
+      check_searchable(globe, "land")
       return print_land(read_world(globe, options.sea), players, options.tolerance, add)
     }
     :map(options) => print_map(read_world(globe, options.sea), add)
