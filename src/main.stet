@@ -8,11 +8,11 @@ import ./flat_map
 import ./globe { Cell, Globe, GlobeSize }
 import ./lattice { Heading, StepCount }
 import ./questions {
-  BadQuestion, cell_at_spot, check_searchable, existing_cell, land_cell, no_such_cell,
-  starting_cells, starting_pose,
+  BadQuestion, cell_at_spot, check_searchable, existing_cell, land_cell, starting_cells,
+  starting_pose,
 }
 import ./routes { Routes }
-import ./sea_file { NotAnAddress }
+import ./sea_file { read_world }
 import ./shares { CellCount }
 import ./starts { RivalCount }
 import ./steps { Pose }
@@ -73,34 +73,6 @@ Land is cli.Cli { tolerance as "--tolerance CELLS", sea as "--sea FILE" }
 
 // Adds text to the answer, and fails once any of it has been lost.
 type Output = fn([u8]) fails io.Error
-
-// A cell is sea if any of the files lists it, so with no file, the world is all land.
-fn read_world(globe: Globe, sea: [cli.File]) -> World {
-  var world = World(globe)
-  for file in sea { read_sea(edit world, file) }
-  world
-}
-
-fn read_sea(edit world: World, file: cli.File) {
-  check_searchable(world.globe, "--sea")
-  var line_number = 0
-  io.reader(file.path()).each_line(lines => {
-    // `each_line` ends a line at LF or CR LF, but not at a CR alone.
-    for line in lines.split('\r') {
-      line_number += 1
-      sea_file.read_line(edit world, line)
-    }
-  }) catch e {
-    fail BadQuestion {
-      message: match e {
-        NotAnAddress(bad) =>
-          "line {line_number} of {file.text()}: {no_such_cell(world.globe, bad.excerpt)}"
-        // The error's own path may be tidied or escaped, so it isn't always the name given.
-        io.Error(failure) => "can't read the sea: \"{file.text()}\": {failure.reason}"
-      },
-    }
-  }
-}
 
 fn addresses(globe: Globe, cells: [Cell]) -> Text {
   cells.map(cell => "{globe.address(cell)}").join(" ")

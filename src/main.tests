@@ -577,6 +577,14 @@ test "a sea is refused above size 1,000, even if it's empty" with scenarios {
   })
 }
 
+test "a size that's too large for a sea is refused before any file is read" with scenarios {
+  with_tool(() => {
+    expect run_command("1001 ring 0 1 --sea lost.txt")
+      == refused("--sea only works up to size 1000")
+    expect run_command("1001 land 0 1 --sea lost.txt") == refused("land only works up to size 1000")
+  })
+}
+
 test "a distance goes around the sea, if there's a way" with scenarios {
   with_tool(() => {
     expect run_with_sea("2 distance 3 7", bridged_equator) == printed("8")
