@@ -1,5 +1,7 @@
 // These tests run the real main on a simulated machine.
 import server/scenarios { CommandResult, run_command, write_file }
+import ./globe { Cell }
+import ./steps
 import ./model { model_cell_on_left, model_cells, model_distances, real_cell }
 
 type SmallSize = Int where 1 <= it <= 4
