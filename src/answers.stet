@@ -1,11 +1,11 @@
 // Prints the answer to each command's question, once that has been checked.
 import io
-import system
 import unicode
 import ./faces
 import ./flat_map
 import ./globe { Cell, Globe }
 import ./lattice { StepCount }
+import ./outcome { Outcome, report }
 import ./routes { Routes }
 import ./shares { CellCount }
 import ./starts { RivalCount }
@@ -20,48 +20,57 @@ fn addresses(globe: Globe, cells: [Cell]) -> Text {
   cells.map(cell => "{globe.address(cell)}").join(" ")
 }
 
-pub fn print_info(globe: Globe, add: Output) {
+pub fn print_info(globe: Globe, add: Output) -> Outcome {
   add("cells: {globe.cell_count()}\n")
   add("hexagons: {globe.cell_count() - 12}\n")
   add("pentagons: {addresses(globe, steps.pentagons(globe))}\n")
   add("north pole: {globe.address(globe.north_pole())}\n")
   add("south pole: {globe.address(globe.south_pole())}\n")
+  :answered
 }
 
-pub fn print_neighbors(globe: Globe, cell: Cell, add: Output) {
+pub fn print_neighbors(globe: Globe, cell: Cell, add: Output) -> Outcome {
   for heading in steps.exits(globe, cell) {
     add("{heading.name} {globe.address(steps.neighbor(globe, cell, heading))}\n")
   }
+
+  :answered
 }
 
-pub fn print_cells(globe: Globe, add: Output) {
+pub fn print_cells(globe: Globe, add: Output) -> Outcome {
   for address in 0..globe.cell_count() {
     cell = globe.cell(address) else panic("every address below the count has a cell")
     neighbors = steps.exits(globe, cell).map(heading => steps.neighbor(globe, cell, heading))
     add("{address}: {addresses(globe, neighbors)}\n")
   }
+
+  :answered
 }
 
-pub fn print_spots(globe: Globe, cell: Cell, add: Output) {
+pub fn print_spots(globe: Globe, cell: Cell, add: Output) -> Outcome {
   for spot in faces.spots(globe, cell) {
     add("face {spot.face}: apex {spot.apex}, west {spot.west}, east {spot.east}\n")
   }
+
+  :answered
 }
 
-pub fn print_address(globe: Globe, cell: Cell, add: Output) { add("{globe.address(cell)}\n") }
+pub fn print_address(globe: Globe, cell: Cell, add: Output) -> Outcome {
+  add("{globe.address(cell)}\n")
+  :answered
+}
 
 fn print_pose(globe: Globe, pose: Pose, add: Output) {
   add("{globe.address(pose.cell)} {pose.heading.name}\n")
 }
 
-// Returns the exit code, which is 1 if a pentagon or the sea cut the walk short.
 pub fn print_walk(
   world: World,
   start: Pose,
   step_count: StepCount,
   veer: Side?,
   add: Output,
-) -> u8 {
+) -> Outcome {
   globe = world.globe
   var pose = start
   print_pose(globe, pose, add)
@@ -69,14 +78,17 @@ pub fn print_walk(
     arrival = steps.step(globe, pose)
     if not world.is_land(arrival.cell) {
       address = globe.address(arrival.cell)
-      return report(1, "stopped after {done.with_noun("step", "steps")}: cell {address} is at sea")
+      return report(
+        :walk_cut_short,
+        "stopped after {done.with_noun("step", "steps")}: cell {address} is at sea",
+      )
     }
 
     pose = walks.onward(globe, arrival, veer) else {
       add("{globe.address(arrival.cell)}\n")
-      if done + 1 == step_count { return 0 }
+      if done + 1 == step_count { return :answered }
       return report(
-        1,
+        :walk_cut_short,
         "stopped at a pentagon after {(done + 1).with_noun("step", "steps")} (see --veer)",
       )
     }
@@ -84,22 +96,20 @@ pub fn print_walk(
     print_pose(globe, pose, add)
   }
 
-  0
+  :answered
 }
 
-fn report_no_route(globe: Globe, from: Cell, to: Cell) -> u8 {
-  report(1, "no route over land from {globe.address(from)} to {globe.address(to)}")
+fn report_no_route(globe: Globe, from: Cell, to: Cell) -> Outcome {
+  report(:no_route, "no route over land from {globe.address(from)} to {globe.address(to)}")
 }
 
-// Returns the exit code, which is 1 if there's no route.
-pub fn print_distance(world: World, from: Cell, to: Cell, add: Output) -> u8 {
+pub fn print_distance(world: World, from: Cell, to: Cell, add: Output) -> Outcome {
   distance = routes.distance(world, from, to) else return report_no_route(world.globe, from, to)
   add("{distance}\n")
-  0
+  :answered
 }
 
-// Returns the exit code, which is 1 if there's no route.
-pub fn print_path(world: World, from: Cell, to: Cell, add: Output) -> u8 {
+pub fn print_path(world: World, from: Cell, to: Cell, add: Output) -> Outcome {
   globe = world.globe
   to_goal = Routes(world, to)
   if to_goal.distance(from) is none { return report_no_route(globe, from, to) }
@@ -111,21 +121,21 @@ pub fn print_path(world: World, from: Cell, to: Cell, add: Output) -> u8 {
   }
 
   add("{globe.address(cell)}\n")
-  0
+  :answered
 }
 
-pub fn print_ring(world: World, center: Cell, radius: StepCount, add: Output) {
+pub fn print_ring(world: World, center: Cell, radius: StepCount, add: Output) -> Outcome {
   for cell in Routes(world, center).ring(radius) { add("{world.globe.address(cell)}\n") }
+  :answered
 }
 
-// Returns the exit code, which is 1 if the starts are uneven.
 pub fn print_starts(
   world: World,
   cells: [Cell],
   tolerance: StepCount,
   nearest: RivalCount?,
   add: Output,
-) -> u8 {
+) -> Outcome {
   spacing = starts.judge(world, cells, tolerance, nearest)
   shown = spacing.spreads.size
   var rows = List<List<Text>>()
@@ -148,7 +158,7 @@ pub fn print_starts(
     :no_reach => add("uneven: no player can reach a rival\n")
   }
 
-  if spacing.is_even() { 0 } else { 1 }
+  if spacing.is_even() { :answered } else { :uneven }
 }
 
 fn table_row(title: Str, numbers: [Int?]) -> List<Text> {
@@ -160,8 +170,7 @@ fn table_row(title: Str, numbers: [Int?]) -> List<Text> {
   row
 }
 
-// Returns the exit code, which is 1 if the shares are uneven.
-pub fn print_land(world: World, cells: [Cell], tolerance: CellCount, add: Output) -> u8 {
+pub fn print_land(world: World, cells: [Cell], tolerance: CellCount, add: Output) -> Outcome {
   land = shares.divide(world, cells)
   for player, cell in cells {
     add("cell {world.globe.address(cell)}: {land.by_player[player]}\n")
@@ -174,15 +183,12 @@ pub fn print_land(world: World, cells: [Cell], tolerance: CellCount, add: Output
   is_even = land.is_even(tolerance)
   verdict = if is_even { "even: the spread is not" } else { "uneven: the spread is" }
   add("{verdict} above {tolerance.with_noun("cell", "cells")}\n")
-  if is_even { 0 } else { 1 }
+  if is_even { :answered } else { :uneven }
 }
 
-pub fn print_map(world: World, add: Output) {
+pub fn print_map(world: World, add: Output) -> Outcome {
   flat_map.draw(world, add)
   add("\n{flat_map.legend}\n")
   if world.has_sea() { add("{flat_map.sea_legend}\n") }
-}
-
-pub fn report(exit_code: u8, message: Str) -> u8 {
-  io.report(exit_code, "hexglobe: {system.unquoted_line(message)}")
+  :answered
 }

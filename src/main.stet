@@ -1,10 +1,11 @@
 // Declares the command line, and sends each question to be checked and then answered.
 import cli
 import io
-import ./answers { Output, report }
+import ./answers { Output }
 import ./faces { Face, Spot }
 import ./globe { Globe, GlobeSize }
 import ./lattice { Heading, StepCount }
+import ./outcome { Outcome, report }
 import ./questions {
   BadQuestion, cell_at_spot, check_searchable, existing_cell, land_cell, starting_cells,
   starting_pose,
@@ -66,7 +67,7 @@ Starts is cli.Cli {
 
 Land is cli.Cli { tolerance as "--tolerance CELLS", sea as "--sea FILE" }
 
-fn answer(globe: Globe, command: Command, add: Output) -> u8 {
+fn answer(globe: Globe, command: Command, add: Output) -> Outcome {
   match command {
     :info => answers.print_info(globe, add)
     :neighbors(cell) => answers.print_neighbors(globe, existing_cell(globe, cell), add)
@@ -77,15 +78,15 @@ fn answer(globe: Globe, command: Command, add: Output) -> u8 {
     :walk(cell, heading, step_count, walk) => {
       world = read_world(globe, walk.sea)
       start = starting_pose(world, cell, heading)
-      return answers.print_walk(world, start, step_count, walk.veer, add)
+      answers.print_walk(world, start, step_count, walk.veer, add)
     }
     :distance(from, to, options) => {
       world = read_world(globe, options.sea)
-      return answers.print_distance(world, land_cell(world, from), land_cell(world, to), add)
+      answers.print_distance(world, land_cell(world, from), land_cell(world, to), add)
     }
     :path(from, to, options) => {
       world = read_world(globe, options.sea)
-      return answers.print_path(world, land_cell(world, from), land_cell(world, to), add)
+      answers.print_path(world, land_cell(world, from), land_cell(world, to), add)
     }
     :ring(cell, radius, options) => {
       world = read_world(globe, options.sea)
@@ -94,17 +95,15 @@ fn answer(globe: Globe, command: Command, add: Output) -> u8 {
     :starts(players, options) => {
       world = read_world(globe, options.sea)
       cells = starting_cells(world, players)
-      return answers.print_starts(world, cells, options.tolerance, options.nearest, add)
+      answers.print_starts(world, cells, options.tolerance, options.nearest, add)
     }
     :land(players, options) => {
       check_searchable(globe, "land")
       world = read_world(globe, options.sea)
-      return answers.print_land(world, starting_cells(world, players), options.tolerance, add)
+      answers.print_land(world, starting_cells(world, players), options.tolerance, add)
     }
     :map(options) => answers.print_map(read_world(globe, options.sea), add)
   }
-
-  0
 }
 
 fn main() -> u8 {
@@ -114,15 +113,15 @@ fn main() -> u8 {
   claim if io.with_stdout failed _ { result >= 2 }
 
   options = cli.read<Options>("hexglobe", reject_repeats: true) catch e { return cli.report(e) }
-  var exit_code: u8 = 0
+  var outcome = Outcome.answered
   io.with_stdout(add => {
-    exit_code = answer(Globe { size: options.size }, options.command, add)
+    outcome = answer(Globe { size: options.size }, options.command, add)
   }) catch e {
-    return match e {
-      BadQuestion(question) => report(2, question.message)
-      io.Error(reason) => report(101, "output was lost: {reason}")
+    outcome = match e {
+      BadQuestion(question) => report(:refused, question.message)
+      io.Error(reason) => report(:output_lost, "output was lost: {reason}")
     }
   }
 
-  exit_code
+  outcome.exit_code
 }
