@@ -11,8 +11,31 @@ fn with_tool(scene: fn()) { scenarios.run(main, autostart: false, scene) }
 
 fn printed(lines: Str) -> CommandResult { CommandResult { stdout: "{lines}\n" } }
 
+fn uneven(lines: Str) -> CommandResult { CommandResult { ..printed(lines), exit_code: 1 } }
+
+fn cut_short(lines: Str, reason: Str) -> CommandResult {
+  CommandResult { ..printed(lines), exit_code: 1, stderr: "hexglobe: {reason}\n" }
+}
+
+fn no_route(from: Int, to: Int) -> CommandResult {
+  CommandResult { exit_code: 1, stderr: "hexglobe: no route over land from {from} to {to}\n" }
+}
+
 fn refused(message: Str) -> CommandResult {
   CommandResult { exit_code: 2, stderr: "hexglobe: {message}\n" }
+}
+
+fn no_such_cell(name: Str, last_address: Int) -> Text {
+  "there's no cell {name}: addresses run from 0 to {last_address}"
+}
+
+// The refusal of a sea file, on a globe of size 2.
+fn bad_word(word: Str, line: Int, file: Str = "sea.txt") -> CommandResult {
+  refused("line {line} of {file}: {no_such_cell(word, last_address: 41)}")
+}
+
+fn missing_file(name: Str) -> CommandResult {
+  refused("can't read the sea: \"{name}\": no such file or folder")
 }
 
 test "info counts the cells" with scenarios {
@@ -53,7 +76,7 @@ test "an address that's out of range is refused" with scenarios {
   address = each(-1, 92)
   with_tool(() => {
     expect run_command("3 neighbors {address}")
-      == refused("there's no cell {address}: addresses run from 0 to 91")
+      == refused(no_such_cell("{address}", last_address: 91))
   })
 }
 
@@ -109,11 +132,8 @@ test "a walk carries its heading across seams" with scenarios {
 test "a walk stops at a pentagon, unless it may veer" with scenarios {
   with_tool(() => {
     expect run_command("3 walk 2 ne 2") == printed("2 ne\n1 ne\n0")
-    expect run_command("3 walk 2 ne 3") == CommandResult {
-      exit_code: 1,
-      stdout: "2 ne\n1 ne\n0\n",
-      stderr: "hexglobe: stopped at a pentagon after 2 steps (see --veer)\n",
-    }
+    expect run_command("3 walk 2 ne 3")
+      == cut_short("2 ne\n1 ne\n0", "stopped at a pentagon after 2 steps (see --veer)")
 
     expect run_command("3 walk 1 ne 2 --veer left") == printed("1 ne\n0 ne\n55 sw")
     expect run_command("3 walk 1 ne 2 --veer right") == printed("1 ne\n0 e\n37 sw")
@@ -131,7 +151,7 @@ test "distances and paths cross seams" with scenarios {
     expect run_command("3 path 2 23") == printed("2 e\n4 e\n20 se\n23")
     expect run_command("1 path 0 11") == printed("0 ne\n7 se\n8 se\n11")
     expect run_command("3 path 5 5") == printed("5")
-    expect run_command("3 path 5 92") == refused("there's no cell 92: addresses run from 0 to 91")
+    expect run_command("3 path 5 92") == refused(no_such_cell("92", last_address: 91))
   })
 }
 
@@ -154,8 +174,7 @@ test "starts are judged against the tolerance" with scenarios {
     spread   0  3
     """
   with_tool(() => {
-    expect run_command("3 starts 0 3 12")
-      == CommandResult { exit_code: 1, stdout: "{report}\nuneven: a spread is above 0 steps\n" }
+    expect run_command("3 starts 0 3 12") == uneven("{report}\nuneven: a spread is above 0 steps")
     expect run_command("3 starts 0 3 12 --tolerance 3")
       == printed("{report}\neven: no spread is above 3 steps")
   })
@@ -164,20 +183,16 @@ test "starts are judged against the tolerance" with scenarios {
 test "each player has their own row, in the order given" with scenarios {
   with_tool(() => {
     // These lie along one line, and each one's address is its distance from the north pole.
-    expect run_command("10 starts 10 0 7 1 3 --tolerance 3") == CommandResult {
-      exit_code: 1,
-      stdout: """
-        steps to rivals, nearest first:
-        cell 10  3  7  9  10
-        cell 0   1  3  7  10
-        cell 7   3  4  6   7
-        cell 1   1  2  6   9
-        cell 3   2  3  4   7
-        spread   2  5  5   3
-        uneven: a spread is above 3 steps
-
-        """,
-    }
+    expect run_command("10 starts 10 0 7 1 3 --tolerance 3") == uneven("""
+      steps to rivals, nearest first:
+      cell 10  3  7  9  10
+      cell 0   1  3  7  10
+      cell 7   3  4  6   7
+      cell 1   1  2  6   9
+      cell 3   2  3  4   7
+      spread   2  5  5   3
+      uneven: a spread is above 3 steps
+      """)
   })
 }
 
@@ -188,7 +203,7 @@ test "starts need two players, on different cells" with scenarios {
       expect run_command("3 starts {players}") == refused("two players start on cell 5")
     }
 
-    expect run_command("3 starts 5 92") == refused("there's no cell 92: addresses run from 0 to 91")
+    expect run_command("3 starts 5 92") == refused(no_such_cell("92", last_address: 91))
   })
 }
 
@@ -331,19 +346,13 @@ fn run_with_sea(command: Str, sea: [u8]) -> CommandResult {
 
 test "a walk stops rather than step into the sea" with scenarios {
   with_tool(() => {
-    expect run_with_sea("2 walk 0 sw 5 --veer left", "6 7 38 39") == CommandResult {
-      exit_code: 1,
-      stdout: "0 sw\n1 sw\n2 se\n4 se\n",
-      stderr: "hexglobe: stopped after 3 steps: cell 6 is at sea\n",
-    }
+    expect run_with_sea("2 walk 0 sw 5 --veer left", "6 7 38 39")
+      == cut_short("0 sw\n1 sw\n2 se\n4 se", "stopped after 3 steps: cell 6 is at sea")
 
     // It may end on the shore, and a pentagon at sea is like any other sea cell.
     expect run_with_sea("3 walk 2 ne 1", "0") == printed("2 ne\n1 ne")
-    expect run_with_sea("3 walk 1 ne 1", "0") == CommandResult {
-      exit_code: 1,
-      stdout: "1 ne\n",
-      stderr: "hexglobe: stopped after 0 steps: cell 0 is at sea\n",
-    }
+    expect run_with_sea("3 walk 1 ne 1", "0")
+      == cut_short("1 ne", "stopped after 0 steps: cell 0 is at sea")
 
     expect run_with_sea("3 walk 1 ne 0", "1") == refused("cell 1 is at sea")
   })
@@ -366,25 +375,23 @@ test "a sea file has addresses, white space and comments" with scenarios {
 test "a CR alone ends a line, and so a comment" with scenarios {
   with_tool(() => {
     expect run_with_sea("2 distance 0 41", "# equator\r4 5 12 13 20 21 28 29 36 37\r")
-      == CommandResult { exit_code: 1, stderr: "hexglobe: no route over land from 0 to 41\n" }
+      == no_route(0, 41)
 
     write_file("a.txt", "4\n5\n")
     write_file("b.txt", "# lakes\r12 13\r\n20 x\n")
     write_file("c.txt", "y\n")
     expect run_command("2 distance 0 41 --sea a.txt --sea b.txt --sea c.txt")
-      == refused("line 3 of b.txt: there's no cell x: addresses run from 0 to 41")
+      == bad_word("x", line: 3, file: "b.txt")
 
     // These are CR, CR LF, LF, CR and CR.
-    expect run_with_sea("2 distance 0 41", "\r\r\n\n\r\rx\r")
-      == refused("line 6 of sea.txt: there's no cell x: addresses run from 0 to 41")
+    expect run_with_sea("2 distance 0 41", "\r\r\n\n\r\rx\r") == bad_word("x", line: 6)
   })
 }
 
 test "a word that's no address is refused, with its line" with scenarios {
   word = each("42", "-1", "4,5", "4.0", "9~", "sea", "9223372036854775808")
   with_tool(() => {
-    expect run_with_sea("2 walk 0 e 1", "# coast\n\n12 {word} 13\n99\n")
-      == refused("line 3 of sea.txt: there's no cell {word}: addresses run from 0 to 41")
+    expect run_with_sea("2 walk 0 e 1", "# coast\n\n12 {word} 13\n99\n") == bad_word(word, line: 3)
   })
 }
 
@@ -392,8 +399,7 @@ test "a list with commas isn't repeated in full" with scenarios {
   list = List.filled_by(30, i => "{i + 1}").join(",")
   shown = "1,2,3,4,5,6,7,8,9,10,11,12,13,14,15,16,1..."
   with_tool(() => {
-    expect run_with_sea("2 distance 0 41", "{list}\n")
-      == refused("line 1 of sea.txt: there's no cell {shown}: addresses run from 0 to 41")
+    expect run_with_sea("2 distance 0 41", "{list}\n") == bad_word(shown, line: 1)
 
     // Only the message is cut short.
     expect run_with_sea("2 distance 0 41", 41.zero_pad(50)) == refused("cell 41 is at sea")
@@ -422,15 +428,14 @@ test "a bad word is shown whole up to 40 characters, and otherwise cut there" (p
       var shown = word.first_items(40).map(forms => forms.1).join("")
       if length > 40 { shown.add("...") }
       expect run_with_sea("2 map", concat(["4 ", word.flat_map(forms => forms.0), " 5"]))
-        == refused("line 1 of sea.txt: there's no cell {shown}: addresses run from 0 to 41")
+        == bad_word(shown, line: 1)
     }
   })
 }
 
 test "a sea file that can't be read is refused" with scenarios {
   with_tool(() => {
-    expect run_command("2 walk 0 e 1 --sea lost.txt")
-      == refused(`can't read the sea: "lost.txt": no such file or folder`)
+    expect run_command("2 walk 0 e 1 --sea lost.txt") == missing_file("lost.txt")
   })
 }
 
@@ -443,8 +448,7 @@ test "every command floods the cells of all its sea files" with scenarios {
   with_tool(() => {
     write_file("a.txt", "4 5 12 13 20\n")
     write_file("b.txt", "21 28 29 36 37\n")
-    expect run_command("2 path 0 41 --sea a.txt --sea b.txt")
-      == CommandResult { exit_code: 1, stderr: "hexglobe: no route over land from 0 to 41\n" }
+    expect run_command("2 path 0 41 --sea a.txt --sea b.txt") == no_route(0, 41)
 
     for question in sea_questions {
       expect run_command("2 {question} --sea a.txt --sea b.txt")
@@ -474,21 +478,18 @@ test "a good sea file doesn't excuse a bad one before it" with scenarios {
   with_tool(() => {
     write_file("a.txt", "4\n5\n")
     write_file("b.txt", "# lakes\n12 13\n20 x\n")
-    expect run_command("2 path 0 41 --sea lost.txt --sea a.txt")
-      == refused(`can't read the sea: "lost.txt": no such file or folder`)
+    expect run_command("2 path 0 41 --sea lost.txt --sea a.txt") == missing_file("lost.txt")
     expect run_command("2 path 0 41 --sea b.txt --sea a.txt")
-      == refused("line 3 of b.txt: there's no cell x: addresses run from 0 to 41")
+      == bad_word("x", line: 3, file: "b.txt")
   })
 }
 
 test "a sea file is reported by the name given" with scenarios {
   name = each("./a.txt", "maps/./a.txt", "../maps/./a.txt", `maps\a.txt`, `the "é" sea`)
   with_tool(() => {
-    expect run_command("2 map --sea '{name}'")
-      == refused("can't read the sea: \"{name}\": no such file or folder")
+    expect run_command("2 map --sea '{name}'") == missing_file(name)
     write_file("a.txt", "x")
-    expect run_command("2 map --sea ./a.txt")
-      == refused("line 1 of ./a.txt: there's no cell x: addresses run from 0 to 41")
+    expect run_command("2 map --sea ./a.txt") == bad_word("x", line: 1, file: "./a.txt")
   })
 }
 
@@ -547,25 +548,23 @@ type FlawedFiles = List<(SeaLines, Flaw?)> where it.size <= 4
 
 test "the first sea file with a flaw is the one reported" (files: FlawedFiles) with scenarios {
   with_tool(() => {
-    var options = "", complaints = List<Text>()
+    var options = "", complaints = List<CommandResult>()
     for i, (lines, flaw) in files {
       name = "{files.size - i}.txt"  // These aren't given in order of name.
       options.add(" --sea {name}")
       match flaw {
         none => write_file(name, sea_text(lines))
-        some(:missing) => complaints.push("can't read the sea: \"{name}\": no such file or folder")
+        some(:missing) => complaints.push(missing_file(name))
         some(:bad_last_line) => {
           write_file(name, "{sea_text(lines)}x")
-          complaints.push(
-            "line {lines.size + 1} of {name}: there's no cell x: addresses run from 0 to 41"
-          )
+          complaints.push(bad_word("x", line: lines.size + 1, file: name))
         }
       }
     }
 
     result = run_command("2 map{options}")
     if complaints.first() is some(complaint) {
-      expect result == refused(complaint)
+      expect result == complaint
     } else {
       expect result.exit_code == 0
     }
@@ -590,10 +589,8 @@ test "a size that's too large for a sea is refused before any file is read" with
 test "a distance goes around the sea, if there's a way" with scenarios {
   with_tool(() => {
     expect run_with_sea("2 distance 3 7", bridged_equator) == printed("8")
-    expect run_with_sea("2 distance 0 41", equator)
-      == CommandResult { exit_code: 1, stderr: "hexglobe: no route over land from 0 to 41\n" }
-    expect run_with_sea("2 distance 0 1", "# coast\n4 5\n12 42 13\n")
-      == refused("line 3 of sea.txt: there's no cell 42: addresses run from 0 to 41")
+    expect run_with_sea("2 distance 0 41", equator) == no_route(0, 41)
+    expect run_with_sea("2 distance 0 1", "# coast\n4 5\n12 42 13\n") == bad_word("42", line: 3)
   })
 }
 
@@ -613,8 +610,7 @@ test "a path goes around the sea, if there's a way" with scenarios {
     expect run_with_sea("2 path 3 7", bridged_equator)
       == printed("3 ne\n9 e\n17 se\n19 se\n21 se\n23 sw\n24 sw\n16 w\n7")
     expect run_with_sea("2 path 3 3", equator) == printed("3")
-    expect run_with_sea("2 path 3 7", equator)
-      == CommandResult { exit_code: 1, stderr: "hexglobe: no route over land from 3 to 7\n" }
+    expect run_with_sea("2 path 3 7", equator) == no_route(3, 7)
   })
 }
 
@@ -631,18 +627,14 @@ test "a ring over land can be further out than the far side of the globe" with s
 test "a player who can reach fewer rivals is uneven at any tolerance" with scenarios {
   tolerance = each(100, Int.max_value())
   with_tool(() => {
-    expect run_with_sea("2 starts 2 18 41 --tolerance {tolerance}", equator) == CommandResult {
-      exit_code: 1,
-      stdout: """
-        steps to rivals, nearest first:
-        cell 2   4  -
-        cell 18  4  -
-        cell 41  -  -
-        spread   -  0
-        uneven: a spread is above {tolerance.with_commas()} steps
-
-        """,
-    }
+    expect run_with_sea("2 starts 2 18 41 --tolerance {tolerance}", equator) == uneven("""
+      steps to rivals, nearest first:
+      cell 2   4  -
+      cell 18  4  -
+      cell 41  -  -
+      spread   -  0
+      uneven: a spread is above {tolerance.with_commas()} steps
+      """)
   })
 }
 
@@ -650,17 +642,13 @@ test "starts are uneven if no player can reach a rival" with scenarios {
   tolerance = each("", "--tolerance 9", "--tolerance {Int.max_value()}")
   nearest = each("", "--nearest 1", "--nearest 5")
   with_tool(() => {
-    expect run_with_sea("2 starts 0 41 {tolerance} {nearest}", equator) == CommandResult {
-      exit_code: 1,
-      stdout: """
-        steps to rivals, nearest first:
-        cell 0   -
-        cell 41  -
-        spread   0
-        uneven: no player can reach a rival
-
-        """,
-    }
+    expect run_with_sea("2 starts 0 41 {tolerance} {nearest}", equator) == uneven("""
+      steps to rivals, nearest first:
+      cell 0   -
+      cell 41  -
+      spread   0
+      uneven: no player can reach a rival
+      """)
   })
 }
 
@@ -696,15 +684,14 @@ test "a rival who can't be reached is aligned like a number" with scenarios {
   with_tool(() => {
     // The sea is the ring around the south pole.
     moat = run_command("10 ring 1001 1").stdout
-    expect run_with_sea("10 starts 0 1001 10", moat).stdout == """
+    expect run_with_sea("10 starts 0 1001 10", moat) == uneven("""
       steps to rivals, nearest first:
       cell 0     10  -
       cell 1001   -  -
       cell 10    10  -
       spread      -  0
       uneven: a spread is above 0 steps
-
-      """
+      """)
   })
 }
 
@@ -748,34 +735,26 @@ test "with --nearest, the steps to further rivals are neither shown nor judged" 
 
 test "the nearest rivals are still judged against the tolerance" with scenarios {
   with_tool(() => {
-    expect run_command("8 starts 143 303 427 587 641 --nearest 3 --tolerance 3") == CommandResult {
-      exit_code: 1,
-      stdout: """
-        steps to rivals, nearest first:
-        cell 143  12  12  15
-        cell 303  12  12  12
-        cell 427  12  12  15
-        cell 587  12  12  12
-        cell 641  12  12  16
-        spread     0   0   4
-        uneven: a spread is above 3 steps
+    expect run_command("8 starts 143 303 427 587 641 --nearest 3 --tolerance 3") == uneven("""
+      steps to rivals, nearest first:
+      cell 143  12  12  15
+      cell 303  12  12  12
+      cell 427  12  12  15
+      cell 587  12  12  12
+      cell 641  12  12  16
+      spread     0   0   4
+      uneven: a spread is above 3 steps
+      """)
 
-        """,
-    }
-
-    expect run_command("2 starts 0 1 9 41 --nearest 1") == CommandResult {
-      exit_code: 1,
-      stdout: """
-        steps to rivals, nearest first:
-        cell 0   1
-        cell 1   1
-        cell 9   1
-        cell 41  5
-        spread   4
-        uneven: a spread is above 0 steps
-
-        """,
-    }
+    expect run_command("2 starts 0 1 9 41 --nearest 1") == uneven("""
+      steps to rivals, nearest first:
+      cell 0   1
+      cell 1   1
+      cell 9   1
+      cell 41  5
+      spread   4
+      uneven: a spread is above 0 steps
+      """)
   })
 }
 
@@ -805,33 +784,25 @@ test "--nearest changes nothing if it covers every rival" with scenarios {
 test "--nearest doesn't excuse a player who can reach fewer rivals" with scenarios {
   with_tool(() => {
     // Two players are north of the sea and three are south, so the `-` is in a hidden column.
-    expect run_with_sea("2 starts 0 1 41 8 16 --nearest 1", equator) == CommandResult {
-      exit_code: 1,
-      stdout: """
-        steps to rivals, nearest first:
-        cell 0   1
-        cell 1   1
-        cell 41  1
-        cell 8   1
-        cell 16  1
-        spread   0
-        uneven: some players can reach more rivals than others
+    expect run_with_sea("2 starts 0 1 41 8 16 --nearest 1", equator) == uneven("""
+      steps to rivals, nearest first:
+      cell 0   1
+      cell 1   1
+      cell 41  1
+      cell 8   1
+      cell 16  1
+      spread   0
+      uneven: some players can reach more rivals than others
+      """)
 
-        """,
-    }
-
-    expect run_with_sea("2 starts 2 18 41 --nearest 1", equator) == CommandResult {
-      exit_code: 1,
-      stdout: """
-        steps to rivals, nearest first:
-        cell 2   4
-        cell 18  4
-        cell 41  -
-        spread   -
-        uneven: a spread is above 0 steps
-
-        """,
-    }
+    expect run_with_sea("2 starts 2 18 41 --nearest 1", equator) == uneven("""
+      steps to rivals, nearest first:
+      cell 2   4
+      cell 18  4
+      cell 41  -
+      spread   -
+      uneven: a spread is above 0 steps
+      """)
 
     // With two on each side, all reach equally many.
     expect run_with_sea("2 starts 0 1 41 8 --nearest 1", equator).exit_code == 0
@@ -921,19 +892,15 @@ test "an empty sea changes no answer" with scenarios {
 test "starts that are even can have very different shares of the land" with scenarios {
   with_tool(() => {
     expect run_command("8 starts 449 520").exit_code == 0
-    expect run_command("8 land 449 520") == CommandResult {
-      exit_code: 1,
-      stdout: """
-        cell 449: 312
-        cell 520: 81
-        shared: 249
-        unreached: 0
-        sea: 0
-        spread: 231
-        uneven: the spread is above 0 cells
-
-        """,
-    }
+    expect run_command("8 land 449 520") == uneven("""
+      cell 449: 312
+      cell 520: 81
+      shared: 249
+      unreached: 0
+      sea: 0
+      spread: 231
+      uneven: the spread is above 0 cells
+      """)
   })
 }
 
@@ -952,26 +919,22 @@ test "shares are judged against the tolerance" with scenarios {
     expect run_command("8 land 623 384 354 453 --tolerance 79")
       == printed("{report}\neven: the spread is not above 79 cells")
     expect run_command("8 land 623 384 354 453 --tolerance 78")
-      == CommandResult { exit_code: 1, stdout: "{report}\nuneven: the spread is above 78 cells\n" }
+      == uneven("{report}\nuneven: the spread is above 78 cells")
   })
 }
 
 test "land that's cut off, and the sea, are in nobody's share" with scenarios {
   with_tool(() => {
-    expect run_with_sea("2 land 18 2 0 --tolerance 1", equator) == CommandResult {
-      exit_code: 1,
-      stdout: """
-        cell 18: 3
-        cell 2: 3
-        cell 0: 5
-        shared: 5
-        unreached: 16
-        sea: 10
-        spread: 2
-        uneven: the spread is above 1 cell
-
-        """,
-    }
+    expect run_with_sea("2 land 18 2 0 --tolerance 1", equator) == uneven("""
+      cell 18: 3
+      cell 2: 3
+      cell 0: 5
+      shared: 5
+      unreached: 16
+      sea: 10
+      spread: 2
+      uneven: the spread is above 1 cell
+      """)
   })
 }
 
@@ -979,7 +942,7 @@ test "land takes players as starts does, up to size 1,000" with scenarios {
   with_tool(() => {
     expect run_command("3 land 5") == refused("CELLS: must list two cells or more (see --help)")
     expect run_command("3 land 5 9 5") == refused("two players start on cell 5")
-    expect run_command("3 land 5 92") == refused("there's no cell 92: addresses run from 0 to 91")
+    expect run_command("3 land 5 92") == refused(no_such_cell("92", last_address: 91))
     expect run_command("3 land 5 9 --tolerance -1").exit_code == 2
     expect run_command("1001 land 5 9") == refused("land only works up to size 1000")
   })
