@@ -73,9 +73,10 @@ test "neighbors go clockwise, and a pentagon lacks one heading" with scenarios {
 }
 
 test "an address that's out of range is refused" with scenarios {
+  question = each("neighbors", "path 5", "starts 5", "land 5")
   address = each(-1, 92)
   with_tool(() => {
-    expect run_command("3 neighbors {address}")
+    expect run_command("3 {question} {address}")
       == refused(no_such_cell("{address}", last_address: 91))
   })
 }
@@ -139,6 +140,11 @@ test "a walk stops at a pentagon, unless it may veer" with scenarios {
     expect run_command("3 walk 1 ne 2 --veer right") == printed("1 ne\n0 e\n37 sw")
     expect run_command("3 walk 2 sw 2 --veer left") == printed("2 sw\n3 se\n6 se")
     expect run_command("3 walk 2 sw 2 --veer right") == printed("2 sw\n3 sw\n82 sw")
+  })
+}
+
+test "a walk can't start on the heading that its pentagon lacks" with scenarios {
+  with_tool(() => {
     expect run_command("3 walk 0 nw 1") == refused("cell 0 is a pentagon, with no nw side")
   })
 }
@@ -151,7 +157,6 @@ test "distances and paths cross seams" with scenarios {
     expect run_command("3 path 2 23") == printed("2 e\n4 e\n20 se\n23")
     expect run_command("1 path 0 11") == printed("0 ne\n7 se\n8 se\n11")
     expect run_command("3 path 5 5") == printed("5")
-    expect run_command("3 path 5 92") == refused(no_such_cell("92", last_address: 91))
   })
 }
 
@@ -161,8 +166,11 @@ test "rings grow from the center, and end at the far side" with scenarios {
     expect run_command("3 ring 5 1") == printed("2\n3\n4\n6\n7\n8")
     expect run_command("3 ring 0 9") == printed("91")
     expect run_command("3 ring 0 {each(10, Int.max_value())}") == CommandResult {}
-    expect run_command("3 ring 0 -1").exit_code == 2
   })
+}
+
+test "a ring's radius can't be negative" with scenarios {
+  with_tool(() => { expect run_command("3 ring 0 -1").exit_code == 2 })
 }
 
 test "starts are judged against the tolerance" with scenarios {
@@ -202,8 +210,6 @@ test "starts need two players, on different cells" with scenarios {
     for players in ["5 9 5", "5 5", "9 5 5", "9 5 7 5 8"] {
       expect run_command("3 starts {players}") == refused("two players start on cell 5")
     }
-
-    expect run_command("3 starts 5 92") == refused(no_such_cell("92", last_address: 91))
   })
 }
 
@@ -353,8 +359,6 @@ test "a walk stops rather than step into the sea" with scenarios {
     expect run_with_sea("3 walk 2 ne 1", "0") == printed("2 ne\n1 ne")
     expect run_with_sea("3 walk 1 ne 1", "0")
       == cut_short("1 ne", "stopped after 0 steps: cell 0 is at sea")
-
-    expect run_with_sea("3 walk 1 ne 0", "1") == refused("cell 1 is at sea")
   })
 }
 
@@ -377,12 +381,6 @@ test "a CR alone ends a line, and so a comment" with scenarios {
     expect run_with_sea("2 distance 0 41", "# equator\r4 5 12 13 20 21 28 29 36 37\r")
       == no_route(0, 41)
 
-    write_file("a.txt", "4\n5\n")
-    write_file("b.txt", "# lakes\r12 13\r\n20 x\n")
-    write_file("c.txt", "y\n")
-    expect run_command("2 distance 0 41 --sea a.txt --sea b.txt --sea c.txt")
-      == bad_word("x", line: 3, file: "b.txt")
-
     // These are CR, CR LF, LF, CR and CR.
     expect run_with_sea("2 distance 0 41", "\r\r\n\n\r\rx\r") == bad_word("x", line: 6)
   })
@@ -395,14 +393,23 @@ test "a word that's no address is refused, with its line" with scenarios {
   })
 }
 
+test "a sea file can't list an address that the globe lacks" with scenarios {
+  with_tool(() => {
+    expect run_with_sea("2 distance 0 1", "# coast\n4 5\n12 42 13\n") == bad_word("42", line: 3)
+  })
+}
+
+test "a good address in a sea file isn't cut short, however long it is" with scenarios {
+  with_tool(() => {
+    expect run_with_sea("2 distance 0 41", 41.zero_pad(50)) == refused("cell 41 is at sea")
+  })
+}
+
 test "a list with commas isn't repeated in full" with scenarios {
   list = List.filled_by(30, i => "{i + 1}").join(",")
   shown = "1,2,3,4,5,6,7,8,9,10,11,12,13,14,15,16,1..."
   with_tool(() => {
     expect run_with_sea("2 distance 0 41", "{list}\n") == bad_word(shown, line: 1)
-
-    // Only the message is cut short.
-    expect run_with_sea("2 distance 0 41", 41.zero_pad(50)) == refused("cell 41 is at sea")
   })
 }
 
@@ -471,6 +478,16 @@ test "a cell that two sea files list counts once" with scenarios {
       spread: 0
       even: the spread is not above 0 cells
       """)
+  })
+}
+
+test "of three sea files, the first with a bad word is reported" with scenarios {
+  with_tool(() => {
+    write_file("a.txt", "4\n5\n")
+    write_file("b.txt", "# lakes\r12 13\r\n20 x\n")
+    write_file("c.txt", "y\n")
+    expect run_command("2 distance 0 41 --sea a.txt --sea b.txt --sea c.txt")
+      == bad_word("x", line: 3, file: "b.txt")
   })
 }
 
@@ -590,7 +607,6 @@ test "a distance goes around the sea, if there's a way" with scenarios {
   with_tool(() => {
     expect run_with_sea("2 distance 3 7", bridged_equator) == printed("8")
     expect run_with_sea("2 distance 0 41", equator) == no_route(0, 41)
-    expect run_with_sea("2 distance 0 1", "# coast\n4 5\n12 42 13\n") == bad_word("42", line: 3)
   })
 }
 
@@ -602,6 +618,8 @@ test "a question about a cell at sea is refused" with scenarios {
     ] {
       expect run_with_sea("2 {question}", equator) == refused("cell 4 is at sea")
     }
+
+    expect run_with_sea("3 walk 1 ne 0", "1") == refused("cell 1 is at sea")
   })
 }
 
@@ -938,12 +956,21 @@ test "land that's cut off, and the sea, are in nobody's share" with scenarios {
   })
 }
 
-test "land takes players as starts does, up to size 1,000" with scenarios {
+test "land needs two players, on different cells" with scenarios {
   with_tool(() => {
     expect run_command("3 land 5") == refused("CELLS: must list two cells or more (see --help)")
     expect run_command("3 land 5 9 5") == refused("two players start on cell 5")
-    expect run_command("3 land 5 92") == refused(no_such_cell("92", last_address: 91))
+  })
+}
+
+test "the tolerance for shares can't be negative" with scenarios {
+  with_tool(() => {
     expect run_command("3 land 5 9 --tolerance -1").exit_code == 2
+  })
+}
+
+test "land is refused above size 1,000, even with no sea" with scenarios {
+  with_tool(() => {
     expect run_command("1001 land 5 9") == refused("land only works up to size 1000")
   })
 }
