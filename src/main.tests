@@ -213,19 +213,9 @@ test "starts need two players, on different cells" with scenarios {
   })
 }
 
-test "the help says that starts and land take two or more cells" with scenarios {
-  command = each("starts", "land")
-  with_tool(() => {
-    expect run_command("--help").stdout.lines().any(line => {
-      line.words().first() == command and line.contains("two or more")
-    })
-
-    expect run_command("2 {command} --help").stdout.contains("two or more")
-  })
-}
-
 test "what the help shows in brackets is optional, unless it says how many" with scenarios {
   with_tool(() => {
+    var rules = Map<Text, Text>()
     for line in run_command("--help").stdout.lines().filter(line => line.contains("[")) {
       command = line.words().first() else panic("the line isn't blank")
       fewest = [0, 1, 2, 3].first_where(count => {
@@ -237,7 +227,10 @@ test "what the help shows in brackets is optional, unless it says how many" with
       rule = "{["one", "two", "three"][fewest - 1]} or more"
       expect line.contains(rule)
       expect run_command("2 {command} --help").stdout.contains(rule)
+      rules[command] = rule
     }
+
+    expect rules == Map.of_pairs([("starts", "two or more"), ("land", "two or more")])
   })
 }
 
@@ -446,10 +439,16 @@ test "a sea file that can't be read is refused" with scenarios {
   })
 }
 
-// Every command that takes a sea, with a question that the equator changes the answer to.
-const sea_questions: List<Text> = [
-  "distance 0 41", "path 0 41", "ring 0 3", "walk 3 se 2", "starts 0 2 41", "land 0 41", "map",
-]
+// A question for every command that takes a sea. The equator changes each answer at size 2.
+table SeaQuestion | at_size_2: Str    | at_size_4: Str {
+  distance        | "2 distance 0 41" | "4 distance 5 140"
+  path            | "2 path 0 41"     | "4 path 5 140"
+  ring            | "2 ring 0 3"      | "4 ring 5 7"
+  walk            | "2 walk 3 se 2"   | "4 walk 2 ne 9"
+  starts          | "2 starts 0 2 41" | "4 starts 0 3 12"
+  land            | "2 land 0 41"     | "4 land 0 3 12"
+  map             | "2 map"           | "4 map"
+}
 
 test "every command floods the cells of all its sea files" with scenarios {
   with_tool(() => {
@@ -457,9 +456,9 @@ test "every command floods the cells of all its sea files" with scenarios {
     write_file("b.txt", "21 28 29 36 37\n")
     expect run_command("2 path 0 41 --sea a.txt --sea b.txt") == no_route(0, 41)
 
-    for question in sea_questions {
-      expect run_command("2 {question} --sea a.txt --sea b.txt")
-        == run_with_sea("2 {question}", equator)
+    for question in SeaQuestion.all {
+      expect run_command("{question.at_size_2} --sea a.txt --sea b.txt")
+        == run_with_sea(question.at_size_2, equator)
     }
   })
 }
@@ -554,8 +553,9 @@ test "a cell is sea exactly when some file lists it outside a comment" (files: S
     expect marked.sorted() == sea
 
     // So nothing else about the files changes an answer.
-    for question in sea_questions {
-      expect run_command("2 {question}{options}") == run_with_sea("2 {question}", spaced(sea))
+    for question in SeaQuestion.all {
+      expect run_command("{question.at_size_2}{options}")
+        == run_with_sea(question.at_size_2, spaced(sea))
     }
   })
 }
@@ -895,15 +895,10 @@ test "the map marks the sea, and its key explains the mark" with scenarios {
 }
 
 test "an empty sea changes no answer" with scenarios {
-  questions = [
-    "distance 5 140", "path 5 140", "ring 5 7", "walk 2 ne 9", "starts 0 3 12", "land 0 3 12",
-    "map",
-  ]
+  question = each(SeaQuestion.all).at_size_4
   with_tool(() => {
-    for question in questions {
-      expect run_with_sea("4 {question}", "") == run_command("4 {question}")
-      expect run_with_sea("4 {question}", "\n# 5\n") == run_command("4 {question}")
-    }
+    expect run_with_sea(question, "") == run_command(question)
+    expect run_with_sea(question, "\n# 5\n") == run_command(question)
   })
 }
 
