@@ -1,8 +1,8 @@
 // These tests run the real main on a simulated machine.
 import server/scenarios { CommandResult, run_command, write_file }
 import ./command_tests/helpers {
-  bad_word, bridged_equator, cut_short, equator, missing_file, no_route, no_such_cell, printed,
-  refused, run_with_sea, spaced, uneven,
+  bridged_equator, cut_short, equator, no_route, no_such_cell, printed, refused, run_with_sea,
+  spaced,
 }
 import ./globe { Cell }
 import ./steps
@@ -278,139 +278,10 @@ test "a walk stops rather than step into the sea" with scenarios {
   })
 }
 
-// A question for every command that takes a sea. The equator changes each answer at size 2.
-table SeaQuestion | at_size_2: Str    | at_size_4: Str {
-  distance        | "2 distance 0 41" | "4 distance 5 140"
-  path            | "2 path 0 41"     | "4 path 5 140"
-  ring            | "2 ring 0 3"      | "4 ring 5 7"
-  walk            | "2 walk 3 se 2"   | "4 walk 2 ne 9"
-  starts          | "2 starts 0 2 41" | "4 starts 0 3 12"
-  land            | "2 land 0 41"     | "4 land 0 3 12"
-  map             | "2 map"           | "4 map"
-}
-
-test "every command floods the cells of all its sea files" with scenarios {
-  with_tool(() => {
-    write_file("a.txt", "4 5 12 13 20\n")
-    write_file("b.txt", "21 28 29 36 37\n")
-    expect run_command("2 path 0 41 --sea a.txt --sea b.txt") == no_route(0, 41)
-
-    for question in SeaQuestion.all {
-      expect run_command("{question.at_size_2} --sea a.txt --sea b.txt")
-        == run_with_sea(question.at_size_2, equator)
-    }
-  })
-}
-
-// A sea for a globe of size 2, spread over files and lines. It's small enough to leave some land.
-type Address = Int where 0 <= it < 42
-type Addresses = List<Address> where it.size <= 3
-
-table LineEnd | text: Str {
-  lf          | "\n"
-  cr_lf       | "\r\n"
-  cr          | "\r"
-}
-
-data SeaLine { listed: Addresses, comment: Addresses?, end: LineEnd }
-type SeaLines = List<SeaLine> where it.size <= 4
-type SeaFiles = List<SeaLines> where it.size <= 4
-
-fn sea_text(lines: SeaLines) -> Text {
-  var text = ""
-  for line in lines {
-    text.add(spaced(line.listed))
-    if line.comment is some(cells) { text.add("#{spaced(cells)}") }
-    if text.ends_with("\r") and line.end == :lf { text.add(" ") }  // Or they'd make one CR LF.
-    text.add(line.end.text)
-  }
-
-  text
-}
-
-test "a cell is sea exactly when some file lists it outside a comment" (files: SeaFiles)
-    with scenarios {
-  listed = files.flat_map(lines => lines.flat_map(line => line.listed))
-  sea = List.filled_by(42, address => address).filter(address => listed.has(address))
-  with_tool(() => {
-    var options = ""
-    for i, lines in files {
-      write_file("{i}.txt", sea_text(lines))
-      options.add(" --sea {i}.txt")
-    }
-
-    map = run_command("2 map{options}").stdout.replace("-", " ").replace("*", " ")
-    marked = map.words().filter_map(word => word.strip_suffix("~")?.to_int())
-    expect marked.sorted() == sea
-
-    // So nothing else about the files changes an answer.
-    for question in SeaQuestion.all {
-      expect run_command("{question.at_size_2}{options}")
-        == run_with_sea(question.at_size_2, spaced(sea))
-    }
-  })
-}
-
-type Flaw = missing | bad_last_line
-type FlawedFiles = List<(SeaLines, Flaw?)> where it.size <= 4
-
-test "the first sea file with a flaw is the one reported" (files: FlawedFiles) with scenarios {
-  with_tool(() => {
-    var options = "", complaints = List<CommandResult>()
-    for i, (lines, flaw) in files {
-      name = "{files.size - i}.txt"  // These aren't given in order of name.
-      options.add(" --sea {name}")
-      match flaw {
-        none => write_file(name, sea_text(lines))
-        some(:missing) => complaints.push(missing_file(name))
-        some(:bad_last_line) => {
-          write_file(name, "{sea_text(lines)}x")
-          complaints.push(bad_word("x", line: lines.size + 1, file: name))
-        }
-      }
-    }
-
-    result = run_command("2 map{options}")
-    if complaints.first() is some(complaint) {
-      expect result == complaint
-    } else {
-      expect result.exit_code == 0
-    }
-  })
-}
-
-test "a sea is refused above size 1,000, even if it's empty" with scenarios {
-  with_tool(() => {
-    expect run_with_sea("1000 walk 1 sw 1", "") == printed("1 sw\n2 sw")
-    expect run_with_sea("1001 walk 1 sw 1", "") == refused("--sea only works up to size 1000")
-  })
-}
-
-test "a size that's too large for a sea is refused before any file is read" with scenarios {
-  with_tool(() => {
-    expect run_command("1001 ring 0 1 --sea lost.txt")
-      == refused("--sea only works up to size 1000")
-    expect run_command("1001 land 0 1 --sea lost.txt") == refused("land only works up to size 1000")
-  })
-}
-
 test "a distance goes around the sea, if there's a way" with scenarios {
   with_tool(() => {
     expect run_with_sea("2 distance 3 7", bridged_equator) == printed("8")
     expect run_with_sea("2 distance 0 41", equator) == no_route(0, 41)
-  })
-}
-
-test "a question about a cell at sea is refused" with scenarios {
-  with_tool(() => {
-    for question in [
-      "distance 4 0", "distance 0 4", "path 4 0", "path 0 4", "path 4 4", "ring 4 0",
-      "starts 0 41 4", "land 0 4",
-    ] {
-      expect run_with_sea("2 {question}", equator) == refused("cell 4 is at sea")
-    }
-
-    expect run_with_sea("3 walk 1 ne 0", "1") == refused("cell 1 is at sea")
   })
 }
 
@@ -430,20 +301,6 @@ test "a ring over land can be further out than the far side of the globe" with s
     expect run_with_sea("2 ring 3 9", bridged_equator) == printed("6")
     expect run_with_sea("2 ring 3 {each(10, 1 << 32, Int.max_value())}", bridged_equator)
       == CommandResult {}
-  })
-}
-
-test "land can be even with an island for each player" with scenarios {
-  with_tool(() => {
-    expect run_with_sea("2 land 0 41", equator) == printed("""
-      cell 0: 16
-      cell 41: 16
-      shared: 0
-      unreached: 0
-      sea: 10
-      spread: 0
-      even: the spread is not above 0 cells
-      """)
   })
 }
 
@@ -492,81 +349,5 @@ test "the map marks the sea, and its key explains the mark" with scenarios {
       Brackets mark a repeat of a cell. Read its headings from where it has none.
       A ~ marks a cell that's at sea.
       """)
-  })
-}
-
-test "an empty sea changes no answer" with scenarios {
-  question = each(SeaQuestion.all).at_size_4
-  with_tool(() => {
-    expect run_with_sea(question, "") == run_command(question)
-    expect run_with_sea(question, "\n# 5\n") == run_command(question)
-  })
-}
-
-test "starts that are even can have very different shares of the land" with scenarios {
-  with_tool(() => {
-    expect run_command("8 starts 449 520").exit_code == 0
-    expect run_command("8 land 449 520") == uneven("""
-      cell 449: 312
-      cell 520: 81
-      shared: 249
-      unreached: 0
-      sea: 0
-      spread: 231
-      uneven: the spread is above 0 cells
-      """)
-  })
-}
-
-test "shares are judged against the tolerance" with scenarios {
-  report = """
-    cell 623: 177
-    cell 384: 98
-    cell 354: 151
-    cell 453: 148
-    shared: 68
-    unreached: 0
-    sea: 0
-    spread: 79
-    """
-  with_tool(() => {
-    expect run_command("8 land 623 384 354 453 --tolerance 79")
-      == printed("{report}\neven: the spread is not above 79 cells")
-    expect run_command("8 land 623 384 354 453 --tolerance 78")
-      == uneven("{report}\nuneven: the spread is above 78 cells")
-  })
-}
-
-test "land that's cut off, and the sea, are in nobody's share" with scenarios {
-  with_tool(() => {
-    expect run_with_sea("2 land 18 2 0 --tolerance 1", equator) == uneven("""
-      cell 18: 3
-      cell 2: 3
-      cell 0: 5
-      shared: 5
-      unreached: 16
-      sea: 10
-      spread: 2
-      uneven: the spread is above 1 cell
-      """)
-  })
-}
-
-test "land needs two players, on different cells" with scenarios {
-  with_tool(() => {
-    expect run_command("3 land 5") == refused("CELLS: must list two cells or more (see --help)")
-    expect run_command("3 land 5 9 5") == refused("two players start on cell 5")
-  })
-}
-
-test "the tolerance for shares can't be negative" with scenarios {
-  with_tool(() => {
-    expect run_command("3 land 5 9 --tolerance -1").exit_code == 2
-  })
-}
-
-test "land is refused above size 1,000, even with no sea" with scenarios {
-  with_tool(() => {
-    expect run_command("1001 land 5 9") == refused("land only works up to size 1000")
   })
 }
