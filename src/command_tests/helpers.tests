@@ -1,6 +1,9 @@
 // The results and the seas that the tests of the commands share.
 import server/scenarios { CommandResult, run_command, write_file }
 
+// The sizes at which what's printed is compared with the model.
+pub type SmallSize = Int where 1 <= it <= 4
+
 pub fn printed(lines: Str) -> CommandResult { CommandResult { stdout: "{lines}\n" } }
 
 pub fn uneven(lines: Str) -> CommandResult { CommandResult { ..printed(lines), exit_code: 1 } }
