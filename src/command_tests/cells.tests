@@ -48,6 +48,7 @@ test "neighbors go clockwise, and a pentagon lacks one heading" with scenarios {
     expect run_command("3 neighbors 5") == printed("ne 4\ne 7\nse 8\nsw 6\nw 3\nnw 2")
     expect run_command("3 neighbors 1") == printed("ne 0\ne 19\nse 4\nsw 2\nw 76\nnw 73")
     expect run_command("3 neighbors 0") == printed("ne 55\ne 37\nse 19\nsw 1\nw 73")
+    expect run_command("4 neighbors 161") == printed("ne 64\ne 96\nse 128\nw 160\nnw 32")
   })
 }
 
@@ -59,6 +60,18 @@ test "a cell on a seam has one address from either face" with scenarios {
       """)
     expect run_command("3 address 1 2 0 1") == printed("19")
     expect run_command("3 address 2 2 1 0") == printed("19")
+  })
+}
+
+test "a pentagon lies on five faces, which are listed in order" with scenarios {
+  with_tool(() => {
+    expect run_command("4 locate 20") == printed("""
+      face 6: apex 4, west 0, east 0
+      face 11: apex 0, west 4, east 0
+      face 15: apex 0, west 0, east 4
+      face 16: apex 0, west 4, east 0
+      face 20: apex 0, west 0, east 4
+      """)
   })
 }
 

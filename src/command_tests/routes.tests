@@ -16,6 +16,12 @@ test "distances and paths cross seams" with scenarios {
   })
 }
 
+test "a distance can span the largest globe" with scenarios {
+  with_tool(() => {
+    expect run_command("960383883 distance 0 9223372027261576891") == printed("2881151649")
+  })
+}
+
 test "a distance goes around the sea, if there's a way" with scenarios {
   with_tool(() => {
     expect run_with_sea("2 distance 3 7", bridged_equator) == printed("8")

@@ -17,6 +17,14 @@ test "a sea file has addresses, white space and comments" with scenarios {
   })
 }
 
+test "a later sea file may begin with a byte-order mark too" with scenarios {
+  with_tool(() => {
+    write_file("a.txt", "001#2\n")
+    write_file("b.txt", "\u{feff}4\u{b}9\u{c}5")
+    expect run_command("2 ring 3 1 --sea a.txt --sea b.txt") == printed("2\n10")
+  })
+}
+
 test "a CR alone ends a line, and so a comment" with scenarios {
   with_tool(() => {
     expect run_with_sea("2 distance 0 41", "# equator\r4 5 12 13 20 21 28 29 36 37\r")

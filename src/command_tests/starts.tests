@@ -200,6 +200,18 @@ test "--nearest doesn't excuse a player who can reach fewer rivals" with scenari
       uneven: some players can reach more rivals than others
       """)
 
+    sea = "6 8 10 24 26 28 42 44 46 60 62 64 78 80 82\n"
+    expect run_with_sea("3 starts 0 1 91 18 36 --nearest 1", sea) == uneven("""
+      steps to rivals, nearest first:
+      cell 0   1
+      cell 1   1
+      cell 91  1
+      cell 18  1
+      cell 36  1
+      spread   0
+      uneven: some players can reach more rivals than others
+      """)
+
     expect run_with_sea("2 starts 2 18 41 --nearest 1", equator) == uneven("""
       steps to rivals, nearest first:
       cell 2   4

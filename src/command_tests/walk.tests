@@ -23,6 +23,8 @@ test "a walk stops at a pentagon, unless it may veer" with scenarios {
     expect run_command("3 walk 2 ne 2") == printed("2 ne\n1 ne\n0")
     expect run_command("3 walk 2 ne 3")
       == cut_short("2 ne\n1 ne\n0", "stopped at a pentagon after 2 steps (see --veer)")
+    expect run_command("4 walk 2 sw 5")
+      == cut_short("2 sw\n3 sw\n4", "stopped at a pentagon after 2 steps (see --veer)")
 
     expect run_command("3 walk 1 ne 2 --veer left") == printed("1 ne\n0 ne\n55 sw")
     expect run_command("3 walk 1 ne 2 --veer right") == printed("1 ne\n0 e\n37 sw")
