@@ -1,4 +1,4 @@
-import ./model { ModelCell, model_cells, real_cell }
+import ./model { ModelCell, model_cells, real_cells }
 import ./steps
 
 fn spots_of(cell: ModelCell) -> List<Spot> {
@@ -8,7 +8,7 @@ fn spots_of(cell: ModelCell) -> List<Spot> {
 test "cells, faces and neighbors match the model" {
   globe = Globe { size: each(1..=7) }
   model = model_cells(globe.size)
-  cells = model.map(cell => real_cell(globe, cell))
+  cells = real_cells(globe, model)
   expect cells.map(cell => globe.address(cell)).sorted()
     == List.filled_by(globe.cell_count(), i => i)
   expect model.count(cell => cell.neighbors.size == 5) == 12

@@ -100,10 +100,12 @@ pub fn model_cell_on_left(cells: [ModelCell], from: Int, to: Int) -> Int {
   panic("a step has a cell on each side")
 }
 
-// The real cell that a model's cell stands for.
-pub fn real_cell(globe: Globe, cell: ModelCell) -> Cell {
-  (face, apex, west, east) = cell.spots[0]
-  Spot { face, apex, west, east }.cell(globe)
+// The real cells that the model's cells stand for, in the same positions.
+pub fn real_cells(globe: Globe, model: [ModelCell]) -> List<Cell> {
+  model.map(cell => {
+    (face, apex, west, east) = cell.spots[0]
+    Spot { face, apex, west, east }.cell(globe)
+  })
 }
 
 pub type CoastSize = Int where 1 <= it <= 4
@@ -112,21 +114,43 @@ pub type Tenths = Int where 0 <= it <= 7
 // A small globe with a random sea. At about five tenths, the land breaks up into islands.
 pub data Coasts { size: CoastSize, flooded: Tenths, seed: u64 }
 
-// Returns positions in the list of cells.
-pub fn model_sea(coasts: Coasts) -> Set<Int> {
-  var rng = random.new(coasts.seed), sea = Set<Int>()
-  for position in 0..10 * coasts.size * coasts.size + 2 {
-    if rng.below(10) < coasts.flooded { _ = sea.add(position) }
-  }
-
-  sea
+// One world, as the model has it and as the program does. `sea` and `land` hold positions, which
+// are the same in `model` and in `cells`.
+pub data Terrain {
+  model: List<ModelCell>,
+  sea: Set<Int>,
+  land: List<Int>,
+  cells: List<Cell>,
+  world: World,
 }
 
-pub fn real_world(globe: Globe, cells: [ModelCell], sea: Set<Int>) -> World {
-  var world = World(globe)
-  for position in sea {
-    world.flood(globe.address(real_cell(globe, cells[position])))
+pub fn Terrain.new(coasts: Coasts) -> Terrain {
+  globe = Globe { size: coasts.size }
+  model = model_cells(globe.size)
+  cells = real_cells(globe, model)
+  var rng = random.new(coasts.seed), sea = Set<Int>(), land = List<Int>(), world = World(globe)
+  for position, cell in cells {
+    if rng.below(10) < coasts.flooded {
+      _ = sea.add(position)
+      world.flood(globe.address(cell))
+    } else {
+      land.push(position)
+    }
   }
 
-  world
+  Terrain { model, sea, land, cells, world }
+}
+
+// Puts a player on land for each pick, or returns none if it's all sea. Players may share a cell.
+pub fn Terrain.place_players(self, picks: [u8]) -> List<Int>? {
+  if @land.is_empty() { return none }
+  picks.map(pick => @land[Int(pick) % @land.size])
+}
+
+pub fn Terrain.steps_from(self, position: Int) -> Map<Int, Int> {
+  model_distances(@model, position, @sea)
+}
+
+pub fn Terrain.cells_at(self, positions: [Int]) -> List<Cell> {
+  positions.map(position => @cells[position])
 }

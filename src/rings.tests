@@ -1,9 +1,9 @@
-import ./model { model_cells, model_distances, real_cell }
+import ./model { model_cells, model_distances, real_cells }
 
 test "every ring matches a search of the model" {
   globe = Globe { size: each(1..=5) }
   model = model_cells(globe.size)
-  cells = model.map(cell => real_cell(globe, cell))
+  cells = real_cells(globe, model)
   for i, center in cells {
     steps_away = model_distances(model, i)
     for radius in 0..=3 * globe.size + 1 {

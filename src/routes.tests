@@ -1,19 +1,17 @@
-import ./globe { Globe }
 import ./steps { Pose, can_step }
-import ./model { Coasts, model_cells, model_distances, model_sea, real_cell, real_world }
+import ./model { Coasts, Terrain }
 
 test "distances, paths and rings over land match a search of the model" (coasts: Coasts) {
   clockwise: List<Heading> = [:ne, :e, :se, :sw, :w, :nw]
-  globe = Globe { size: coasts.size }
-  model = model_cells(globe.size)
-  cells = model.map(cell => real_cell(globe, cell))
-  sea = model_sea(coasts)
-  world = real_world(globe, model, sea)
+  terrain = Terrain(coasts)
+  world = terrain.world
+  globe = world.globe
+  cells = terrain.cells
   for i, center in cells {
-    expect world.is_land(center) == not sea.has(i)
-    if sea.has(i) { continue }
+    expect world.is_land(center) == not terrain.sea.has(i)
+    if terrain.sea.has(i) { continue }
     routes = Routes(world, center)
-    steps_away = Map.of_pairs(model_distances(model, i, sea).map((j, away) => (cells[j], away)))
+    steps_away = Map.of_pairs(terrain.steps_from(i).map((j, away) => (cells[j], away)))
     for cell in cells {
       expect routes.distance(cell) == steps_away.get(cell)
       expect routes.heading(cell) == clockwise.first_where(heading => {

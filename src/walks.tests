@@ -1,4 +1,4 @@
-import ./model { model_cell_on_left, model_cells, real_cell }
+import ./model { model_cell_on_left, model_cells, real_cells }
 
 test "a straight walk that meets no pentagon circles the globe in five edges' length" {
   globe = Globe { size: each(2..=5) }
@@ -26,7 +26,7 @@ test "a straight walk that meets no pentagon circles the globe in five edges' le
 test "turning and veering match the model, at every cell and from every side" {
   globe = Globe { size: each(1..=4) }
   model = model_cells(globe.size)
-  cells = model.map(cell => real_cell(globe, cell))
+  cells = real_cells(globe, model)
   var veers_tried = 0
   for here, cell in cells {
     for heading in steps.exits(globe, cell) {

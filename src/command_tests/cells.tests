@@ -2,7 +2,7 @@
 import server/scenarios { run_command }
 import ../main { with_tool }
 import ../globe { Globe }
-import ../model { model_cells, real_cell }
+import ../model { model_cells, real_cells }
 import ./helpers { SmallSize, printed, refused }
 
 test "info counts the cells" with scenarios {
@@ -87,11 +87,11 @@ test "a spot that isn't on a face is refused" with scenarios {
 test "locate and address print what the model has" (size: SmallSize, pick: u8) with scenarios {
   globe = Globe { size }
   model = model_cells(size)
-  cell = model[Int(pick) % model.size]
-  address = globe.address(real_cell(globe, cell))
+  position = Int(pick) % model.size
+  address = globe.address(real_cells(globe, model)[position])
   with_tool(() => {
     var spots = List<Text>()
-    for (face, apex, west, east) in cell.spots {
+    for (face, apex, west, east) in model[position].spots {
       spots.push("face {face}: apex {apex}, west {west}, east {east}")
       expect run_command("{size} address {face} {apex} {west} {east}") == printed("{address}")
     }

@@ -2,7 +2,7 @@
 import server/scenarios { CommandResult, run_command }
 import ../main { with_tool }
 import ../globe { Globe }
-import ../model { model_cells, model_distances, real_cell }
+import ../model { model_cells, model_distances, real_cells }
 import ./helpers { SmallSize, bridged_equator, equator, no_route, printed, run_with_sea }
 
 test "distances and paths cross seams" with scenarios {
@@ -65,7 +65,7 @@ test "distance and ring print what the model has" (size: SmallSize, first: u8, s
     with scenarios {
   globe = Globe { size }
   model = model_cells(size)
-  address_of = model.map(cell => globe.address(real_cell(globe, cell)))
+  address_of = real_cells(globe, model).map(cell => globe.address(cell))
   (from, to) = (Int(first) % model.size, Int(second) % model.size)
   steps_away = model_distances(model, from)
   ring =

@@ -3,7 +3,7 @@ import server/scenarios { run_command }
 import ../main { with_tool }
 import ../globe { Cell, Globe }
 import ../lattice { Heading }
-import ../model { model_cell_on_left, model_cells, real_cell }
+import ../model { model_cell_on_left, model_cells, real_cells }
 import ../steps
 import ../walks { Side }
 import ./helpers { SmallSize, cut_short, printed, refused, run_with_sea }
@@ -67,7 +67,7 @@ test "a walk goes where the model's does" (
 ) with scenarios {
   globe = Globe { size }
   model = model_cells(size)
-  cells = model.map(cell => real_cell(globe, cell))
+  cells = real_cells(globe, model)
   var here = Int(start) % model.size
   var next = model[here].neighbors.keys()[Int(exit) % model[here].neighbors.size]
   first_line =
