@@ -26,6 +26,14 @@ pub data Spacing {
 
 pub fn Spacing.is_even(self) -> Bool { @verdict == :even }
 
+// Every start but the player's own. The code works this out for itself, so that a slip in one of
+// them can't go unnoticed.
+spec fn rivals_of(starts: [Cell], player: Size) -> List<Cell> {
+  require player < starts.size
+
+  starts[..player] + starts[player + 1..]
+}
+
 // Whether `steps` is the most that any two players differ by at that rank.
 spec fn is_spread(rivals: [List<Int>], rank: Int, steps: Int) -> Bool {
   (every a in rivals { 0 <= rank < a.size })
@@ -120,9 +128,7 @@ fn steps_to_rivals(world: World, starts: [Cell], player: Size) -> List<Int> {
   claim every steps in result { steps >= 0 }
   claim is_permutation(
     result,
-    (starts[..player] + starts[player + 1..]).filter_map(
-      rival => distance(world, starts[player], rival)
-    ),
+    rivals_of(starts, player).filter_map(rival => distance(world, starts[player], rival)),
   )
 
   from_player = Routes(world, starts[player])
@@ -142,9 +148,9 @@ fn spread(rivals: [List<Int>], rank: Size) -> Int {
     any b in rivals { a[rank] - b[rank] == result }
   }
 
-  nearest = rivals.min_by(steps => steps[rank]) else panic("there are players")
-  furthest = rivals.max_by(steps => steps[rank]) else panic("there are players")
-  furthest[rank] - nearest[rank]
+  closest_row = rivals.min_by(steps => steps[rank]) else panic("there are players")
+  furthest_row = rivals.max_by(steps => steps[rank]) else panic("there are players")
+  furthest_row[rank] - closest_row[rank]
 }
 
 // Judging the nearest rivals leaves the first columns of the full table as they are. If that's all
@@ -233,8 +239,8 @@ pub proof fn nobody_is_outnumbered_alone(
 
     sorted_steps_within_reach_come_first(a, reach)
     sorted_steps_within_reach_come_first(b, reach + tolerance)
-    listed_steps_count_the_rivals(world, starts, crowded, reach)
-    listed_steps_count_the_rivals(world, starts, other, reach + tolerance)
+    row_counts_the_rivals_within(world, starts, crowded, reach)
+    row_counts_the_rivals_within(world, starts, other, reach + tolerance)
   }
 }
 
@@ -247,11 +253,10 @@ spec fn is_within_reach(world: World, from: Cell, to: Cell, reach: Int) -> Bool 
 spec fn rivals_within(world: World, starts: [Cell], player: Size, reach: Int) -> Int {
   require player < starts.size, every start in starts { world.is_land(start) }
 
-  others = starts[..player] + starts[player + 1..]
-  others.count(rival => is_within_reach(world, starts[player], rival, reach))
+  rivals_of(starts, player).count(rival => is_within_reach(world, starts[player], rival, reach))
 }
 
-// Nor is anybody cut off from more of their rivals than another player is.
+// If starts are called even, nobody is cut off from more of their rivals than another player is.
 pub proof fn nobody_is_stranded_alone(
   world: World,
   starts: [Cell],
@@ -266,13 +271,12 @@ pub proof fn nobody_is_stranded_alone(
     rivals_reached(world, starts, player) == rivals_reached(world, starts, other)
   }
 
-  listed_steps_count_the_rivals(world, starts, player, 0)
-  listed_steps_count_the_rivals(world, starts, other, 0)
+  row_counts_the_rivals_reached(world, starts, player)
+  row_counts_the_rivals_reached(world, starts, other)
 }
 
 spec fn rivals_reached(world: World, starts: [Cell], player: Size) -> Int {
   require player < starts.size, every start in starts { world.is_land(start) }
 
-  others = starts[..player] + starts[player + 1..]
-  others.count(rival => distance(world, starts[player], rival) is not none)
+  rivals_of(starts, player).count(rival => distance(world, starts[player], rival) is not none)
 }

@@ -13,26 +13,38 @@ proof fn sorted_steps_within_reach_come_first(sorted: [Int], reach: Int) {
   }
 }
 
-proof fn listed_steps_count_the_rivals(world: World, starts: [Cell], player: Size, reach: Int) {
+proof fn row_counts_the_rivals_within(world: World, starts: [Cell], player: Size, reach: Int) {
   require player < starts.size, every start in starts { world.is_land(start) }
-  claim steps_to_rivals(world, starts, player).size == rivals_reached(world, starts, player)
   claim steps_to_rivals(world, starts, player).count(steps => steps <= reach)
     == rivals_within(world, starts, player, reach)
 
-  others = starts[..player] + starts[player + 1..]
-  found_steps_count_the_rivals(world, starts[player], others, reach)
+  distances_count_the_cells_within(world, starts[player], rivals_of(starts, player), reach)
 }
 
-proof fn found_steps_count_the_rivals(world: World, from: Cell, rivals: [Cell], reach: Int) {
-  require world.is_land(from), every rival in rivals { world.is_land(rival) }
+proof fn distances_count_the_cells_within(world: World, from: Cell, cells: [Cell], reach: Int) {
+  require world.is_land(from), every cell in cells { world.is_land(cell) }
+  claim cells.filter_map(cell => distance(world, from, cell)).count(steps => steps <= reach)
+    == cells.count(cell => is_within_reach(world, from, cell, reach))
 
-  spec found = rivals.filter_map(rival => distance(world, from, rival))
-  claim found.size == rivals.count(rival => distance(world, from, rival) is not none)
-  claim found.count(steps => steps <= reach)
-    == rivals.count(rival => is_within_reach(world, from, rival, reach))
+  if cells.size > 0 {
+    distances_count_the_cells_within(world, from, cells[..cells.size - 1], reach)
+  }
+}
 
-  if rivals.size > 0 {
-    found_steps_count_the_rivals(world, from, rivals[..rivals.size - 1], reach)
+proof fn row_counts_the_rivals_reached(world: World, starts: [Cell], player: Size) {
+  require player < starts.size, every start in starts { world.is_land(start) }
+  claim steps_to_rivals(world, starts, player).size == rivals_reached(world, starts, player)
+
+  distances_count_the_cells_reached(world, starts[player], rivals_of(starts, player))
+}
+
+proof fn distances_count_the_cells_reached(world: World, from: Cell, cells: [Cell]) {
+  require world.is_land(from), every cell in cells { world.is_land(cell) }
+  claim cells.filter_map(cell => distance(world, from, cell)).size
+    == cells.count(cell => distance(world, from, cell) is not none)
+
+  if cells.size > 0 {
+    distances_count_the_cells_reached(world, from, cells[..cells.size - 1])
   }
 }
 
@@ -50,8 +62,7 @@ proof fn nearest_rival_is_first(world: World, starts: [Cell], player: Size) {
     }
   }
 
-  others = starts[..player] + starts[player + 1..]
-  unsorted = others.filter_map(rival => distance(world, starts[player], rival))
+  unsorted = rivals_of(starts, player).filter_map(rival => distance(world, starts[player], rival))
   sorted = steps_to_rivals(world, starts, player)
   prove every steps in unsorted { sorted.has(steps) and sorted[0] <= steps }
 }
