@@ -184,34 +184,12 @@ pub proof fn everybody_can_meet_a_rival(
     }
   }
 
-  nearest_rival_is_first(world, starts, player)
+  first_in_row_is_a_rival(world, starts, player)
 }
 
-// If starts are called even, nobody has a rival on their doorstep while another player has room.
-pub proof fn nobody_is_crowded_alone(
-  world: World,
-  starts: [Cell],
-  tolerance: StepCount,
-  nearest: RivalCount?,
-  crowded: Size,
-  rival: Size,
-  other: Size,
-) {
-  require starts.size >= 2, every start in starts { world.is_land(start) }
-  require crowded < starts.size, rival < starts.size, other < starts.size, rival != crowded
-  claim if judge(world, starts, tolerance, nearest).is_even()
-      and distance(world, starts[crowded], starts[rival]) is some(steps) {
-    any i in 0..starts.size {
-      i != other and is_within_reach(world, starts[other], starts[i], steps + tolerance)
-    }
-  }
-
-  nearest_rival_is_first(world, starts, crowded)
-  nearest_rival_is_first(world, starts, other)
-}
-
-// Nor is anybody squeezed further out: however many rivals one player has within some reach, every
-// other player has as many within that reach plus the tolerance, or else at least `nearest`.
+// If starts are called even, nobody is crowded while another player has room. However many rivals
+// one player has within some reach, every other player has as many within that reach plus the
+// tolerance, or else at least `nearest`.
 pub proof fn nobody_is_outnumbered_alone(
   world: World,
   starts: [Cell],

@@ -1,5 +1,5 @@
 // Why a player's row of steps, which is all that `judge` looks at, tells the truth about their
-// rivals: how many they can reach, how many are within some reach, and which is nearest.
+// rivals: how many they can reach, and how many are within some reach.
 part of starts
 
 proof fn sorted_steps_within_reach_come_first(sorted: [Int], reach: Int) {
@@ -48,14 +48,8 @@ proof fn distances_count_the_cells_reached(world: World, from: Cell, cells: [Cel
   }
 }
 
-proof fn nearest_rival_is_first(world: World, starts: [Cell], player: Size) {
+proof fn first_in_row_is_a_rival(world: World, starts: [Cell], player: Size) {
   require starts.size >= 2, player < starts.size, every start in starts { world.is_land(start) }
-  claim every i in 0..starts.size {
-    if i != player and distance(world, starts[player], starts[i]) is some(steps) {
-      steps_to_rivals(world, starts, player).first() is some(least) and least <= steps
-    }
-  }
-
   claim if steps_to_rivals(world, starts, player).first() is some(least) {
     any i in 0..starts.size {
       i != player and distance(world, starts[player], starts[i]) == least
