@@ -153,7 +153,7 @@ pub proof fn distance_is_mutual(world: World, a: Cell, b: Cell) {
 
 // `route` is any list of land cells in which each is a neighbor of the one before.
 pub proof fn no_route_is_shorter(world: World, route: [Cell], headings: [Heading]) {
-  require route.size == headings.size + 1, route.size <= 1 << 48
+  require route.size == headings.size + 1
   require every cell in route { world.is_land(cell) }
   require every i, heading in headings {
     can_step(world.globe, Pose { cell: route[i], heading })

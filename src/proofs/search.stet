@@ -72,7 +72,6 @@ proof fn one_more_is_searched(
   next: [Size],
 ) {
   require steps >= 0, waiting.size > 0, is_searched(world, before, steps, waiting, listed)
-  require before.size <= 1 << 48
   require waiting[0] < before.size, before[waiting[0]].first <= before[waiting[0]].last
   require has_stepped_out(world, waiting[0], before, after)
   require lists_newly_reached(before, listed, after, next)
