@@ -117,22 +117,3 @@ pub proof fn only_the_start_is_no_steps_away(globe: Globe, from: Cell, to: Cell)
 
   only_the_start_is_within_zero(globe, from, to, distance(globe, from, to))
 }
-
-// `route` is any list of cells in which each is a neighbor of the one before.
-pub proof fn no_route_is_shorter(globe: Globe, route: [Cell], headings: [Heading]) {
-  require route.size == headings.size + 1
-  require every cell in route { globe.has(cell) }
-  require every i, heading in headings {
-    can_step(globe, Pose { cell: route[i], heading })
-      and neighbor(globe, route[i], heading) == route[i + 1]
-  }
-
-  claim distance(globe, route[0], route[headings.size]) <= headings.size
-
-  last = headings.size - 1
-  if last >= 0 {
-    // Leave off the last step, which adds at most one.
-    no_route_is_shorter(globe, route[..last + 1], headings[..last])
-    step_adds_at_most_one(globe, route[0], Pose { cell: route[last], heading: headings[last] })
-  }
-}
