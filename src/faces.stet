@@ -40,7 +40,7 @@ pub fn Spot.cell(self, globe: Globe) -> Cell {
     :south_cap => Point { x: 2 * n - @west, y: n - @east }
   }
 
-  seams.cell_at(globe, @strip(), at)
+  seams.cell_at_point(globe, @strip(), at)
 }
 
 // Weighs a point against one face of its strip. A weight is negative if the point is outside it.

@@ -5,7 +5,7 @@
 // cut as its label. Each cut is on the map twice, once for each of the faces that it parts.
 import ./globe { Cell, Globe, Strip }
 import ./lattice { Heading, Point }
-import ./seams { cell_at, strip_to_east }
+import ./seams { cell_at_point, strip_to_east }
 import ./steps { is_pentagon }
 import ./world { World }
 
@@ -72,7 +72,7 @@ fn is_drawn_by_next_strip(globe: Globe, strip: Strip, at: Point) -> Bool {
 }
 
 fn cell_name(world: World, strip: Strip, at: Point) -> Text {
-  cell = cell_at(world.globe, strip, at)
+  cell = cell_at_point(world.globe, strip, at)
   address = world.globe.address(cell)
   wave = if world.is_sea(address) { "~" } else { "" }
   if cell.strip != strip { return "({address}{wave})" }
@@ -151,6 +151,6 @@ spec fn Stroke.to(self) -> Point {
 pub proof fn edges_with_one_label_join(globe: Globe, a: Stroke, b: Stroke, label: Str) {
   require a.has_label(globe, label), b.has_label(globe, label)
   require a.from.x + a.from.y == b.from.x + b.from.y
-  claim cell_at(globe, a.strip, a.from) == cell_at(globe, b.strip, b.from)
-  claim cell_at(globe, a.strip, a.to()) == cell_at(globe, b.strip, b.to())
+  claim cell_at_point(globe, a.strip, a.from) == cell_at_point(globe, b.strip, b.from)
+  claim cell_at_point(globe, a.strip, a.to()) == cell_at_point(globe, b.strip, b.to())
 }

@@ -36,9 +36,9 @@ pub data ModelCell {
 }
 
 fn blend(corners: [Int; 3], weights: [Int; 3]) -> List<Int> {
-  var shares = List.filled(12, 0)
-  for i in 0..3 { shares[corners[i]] = weights[i] }
-  shares
+  var by_corner = List.filled(12, 0)
+  for i in 0..3 { by_corner[corners[i]] = weights[i] }
+  by_corner
 }
 
 pub fn model_cells(size: Int) -> List<ModelCell> {
@@ -55,7 +55,7 @@ pub fn model_cells(size: Int) -> List<ModelCell> {
       }
     }
 
-    // Neighbors differ by moving one share from one corner to another.
+    // Neighbors differ by moving one unit of weight from one corner to another.
     for (a, from) in on_face {
       for (b, to) in on_face {
         difference = (a[0] - b[0]).abs() + (a[1] - b[1]).abs() + (a[2] - b[2]).abs()

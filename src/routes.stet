@@ -5,7 +5,7 @@ import ./distances
 import ./globe { Cell, Globe, no_two_cells_share_an_address }
 import ./lattice { Heading, StepCount }
 import ./rings
-import ./search { Mark, a_step_touches, can_reach, is_dry, search, touches }
+import ./search { Mark, a_step_touches, can_reach, is_land_address, search, touches }
 import ./steps { Pose, can_step, exits, neighbor, step, turning_around_leads_back }
 import ./world { World, max_searched_size }
 
@@ -49,7 +49,7 @@ pub fn Routes.distance(self, cell: Cell) -> Int? {
   claim if result is some(length) { length >= 0 and @world.is_land(cell) }
 
   if not @world.has_sea() {
-    proof dry_distance_is_fewest(@world, @center, cell)
+    proof distance_without_sea_is_fewest(@world, @center, cell)
     return distances.distance(@world.globe, @center, cell)
   }
 
@@ -93,7 +93,7 @@ pub fn Routes.heading(self, cell: Cell) -> Heading? {
 
   globe = @world.globe
   if not @world.has_sea() {
-    proof dry_distances_are_mutual(globe, @center)
+    proof distances_without_sea_are_mutual(globe, @center)
     return distances.heading_toward(globe, cell, @center)
   }
 

@@ -71,7 +71,7 @@ pub fn western_seam(globe: Globe, at: Point) -> Seam? {
 }
 
 // Returns the cell at any point of a strip, even one on a border that belongs to another strip.
-pub fn cell_at(globe: Globe, strip: Strip, at: Point) -> Cell {
+pub fn cell_at_point(globe: Globe, strip: Strip, at: Point) -> Cell {
   require 0 <= at.x <= 2 * globe.size, 0 <= at.y <= globe.size
   claim globe.has(result)
 

@@ -12,7 +12,7 @@ pub spec fn touches(globe: Globe, from: Int, to: Int) -> Bool {
   globe.cell(from) is some(a) and globe.cell(to) is some(b) and are_neighbors(globe, a, b)
 }
 
-pub spec fn is_dry(world: World, address: Int) -> Bool {
+pub spec fn is_land_address(world: World, address: Int) -> Bool {
   0 <= address < world.globe.cell_count() and not world.is_sea(address)
 }
 
@@ -20,7 +20,7 @@ pub spec fn is_dry(world: World, address: Int) -> Bool {
 pub spec fn can_reach(world: World, from: Int, to: Int, steps: Int) -> Bool {
   decreases steps
 
-  if steps < 0 or not is_dry(world, to) { return false }
+  if steps < 0 or not is_land_address(world, to) { return false }
   from == to or any via: Int {
     touches(world.globe, via, to) and can_reach(world, from, via, steps - 1)
   }
@@ -61,7 +61,7 @@ pub spec fn Mark.is_true(self, world: World, starts: [Size], address: Size) -> B
 // no longer than one.
 pub fn search(world: World, starts: [Size]) -> List<Mark> {
   require world.globe.size <= max_searched_size, starts.size <= world.globe.cell_count()
-  proved require every start in starts { is_dry(world, start) }
+  proved require every start in starts { is_land_address(world, start) }
   claim never panics
   claim terminates
   claim result.size == world.globe.cell_count()
@@ -166,7 +166,9 @@ fn step_out(world: World, from: Size, edit marks: List<Mark>, edit next: List<Si
   }
 }
 
-// A pentagon lists one of its neighbors twice.
+// There are always six, so that the search needn't allocate a list for each of ten million cells. A
+// pentagon fills its sixth place with a repeat, which does no harm: merging the same way into a
+// mark twice changes nothing.
 fn neighbors(globe: Globe, address: Size) -> [Size; 6] {
   require globe.size <= max_searched_size, address < globe.cell_count()
   claim never panics

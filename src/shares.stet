@@ -1,7 +1,7 @@
 // Divides the land among the players: each cell goes to whoever is nearest.
 import ./globe { Cell }
 import ./routes { distance }
-import ./search { Mark, can_reach, is_dry, more_steps_reach_as_far, search }
+import ./search { Mark, can_reach, is_land_address, more_steps_reach_as_far, search }
 import ./world { World, max_searched_size }
 
 pub type CellCount = Int where it >= 0
@@ -41,9 +41,10 @@ spec fn Shares.counts_up_to(self, world: World, homes: [Size], end: Int) -> Bool
       share == cells.count(address => is_first_at(world, homes, player, address))
     })
     and @shared == cells.count(address => is_tied(world, homes, address))
-    and @unreached
-      == cells.count(address => is_dry(world, address) and not is_reached(world, homes, address))
-    and @sea == cells.count(address => not is_dry(world, address))
+    and @unreached == cells.count(
+      address => is_land_address(world, address) and not is_reached(world, homes, address)
+    )
+    and @sea == cells.count(address => not is_land_address(world, address))
 }
 
 fn addresses_of(world: World, starts: [Cell]) -> List<Size> {
@@ -93,7 +94,7 @@ proof fn mark_names_the_owner(world: World, homes: [Size], address: Size, mark: 
   }
 
   claim mark.is_reached() == is_reached(world, homes, address)
-  claim if mark.is_reached() { is_dry(world, address) }
+  claim if mark.is_reached() { is_land_address(world, address) }
   claim every player in 0..homes.size {
     is_first_at(world, homes, player, address)
       == (mark.is_reached() and mark.first == player and mark.last == player)

@@ -6,7 +6,7 @@ pub const max_searched_size = 1000
 
 pub type World {
   pub readonly globe: Globe,
-  // By address. It's empty until a cell is flooded, so that a dry globe can be of any size.
+  // By address. It's empty until a cell is flooded, so a globe with no sea can be of any size.
   flooded: List<Bool> = [],
 }
   claim @flooded.is_empty()

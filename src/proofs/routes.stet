@@ -1,4 +1,4 @@
-// Why paths follow the distances over land, and why a dry world needs no search.
+// Why paths follow the distances over land, and why a world with no sea needs no search.
 part of routes
 
 spec fn hold_fewest_steps(world: World, center: Int, marks: [Mark]) -> Bool {
@@ -13,7 +13,7 @@ proof fn addresses_name_their_cells(globe: Globe) {
   }
 }
 
-proof fn dry_distances_are_mutual(globe: Globe, center: Cell) {
+proof fn distances_without_sea_are_mutual(globe: Globe, center: Cell) {
   require globe.has(center)
   claim every cell: Cell {
     if globe.has(cell) {
@@ -51,7 +51,7 @@ proof fn touching_is_mutual(globe: Globe, a: Int, b: Int) {
 
 // `can_reach` adds steps at the end of a way, and this adds one at its start.
 proof fn a_way_can_start_earlier(world: World, earlier: Int, from: Int, to: Int, length: Int) {
-  require is_dry(world, earlier), touches(world.globe, earlier, from)
+  require is_land_address(world, earlier), touches(world.globe, earlier, from)
   claim if can_reach(world, from, to, length) { can_reach(world, earlier, to, length + 1) }
   decreases length
 
@@ -102,7 +102,7 @@ proof fn a_route_reaches_its_end(world: World, route: [Cell], headings: [Heading
   }
 }
 
-proof fn no_dry_way_is_shorter(world: World, from: Cell, to: Cell, length: Int) {
+proof fn no_way_beats_the_distance_without_sea(world: World, from: Cell, to: Cell, length: Int) {
   require world.globe.has(from), world.globe.has(to)
   require can_reach(world, world.globe.address(from), world.globe.address(to), length)
   claim distances.distance(world.globe, from, to) <= length
@@ -117,7 +117,7 @@ proof fn no_dry_way_is_shorter(world: World, from: Cell, to: Cell, length: Int) 
     }
   } by {
     if globe.cell(via) is some(cell) {
-      no_dry_way_is_shorter(world, from, cell, length - 1)
+      no_way_beats_the_distance_without_sea(world, from, cell, length - 1)
       prove every heading in Heading.all {
         if can_step(globe, Pose { cell, heading })
             and globe.address(neighbor(globe, cell, heading)) == globe.address(to) {
@@ -130,7 +130,7 @@ proof fn no_dry_way_is_shorter(world: World, from: Cell, to: Cell, length: Int) 
   }
 }
 
-proof fn a_dry_way_exists(world: World, from: Cell, to: Cell, length: Int) {
+proof fn a_way_exists_without_sea(world: World, from: Cell, to: Cell, length: Int) {
   require not world.has_sea(), world.globe.has(from), world.globe.has(to)
   require length == distances.distance(world.globe, to, from)
   claim can_reach(world, world.globe.address(from), world.globe.address(to), length)
@@ -139,13 +139,13 @@ proof fn a_dry_way_exists(world: World, from: Cell, to: Cell, length: Int) {
   globe = world.globe
   if distances.heading_toward(globe, to, from) is some(heading) {
     via = neighbor(globe, to, heading)
-    a_dry_way_exists(world, from, via, length - 1)
+    a_way_exists_without_sea(world, from, via, length - 1)
     a_step_touches(globe, to, heading)
     touching_is_mutual(globe, globe.address(to), globe.address(via))
   }
 }
 
-proof fn dry_distance_is_fewest(world: World, from: Cell, to: Cell) {
+proof fn distance_without_sea_is_fewest(world: World, from: Cell, to: Cell) {
   require not world.has_sea(), world.globe.has(from), world.globe.has(to)
   claim is_fewest(
     world,
@@ -156,13 +156,13 @@ proof fn dry_distance_is_fewest(world: World, from: Cell, to: Cell) {
 
   globe = world.globe
   distances.distance_is_mutual(globe, from, to)
-  a_dry_way_exists(world, from, to, distances.distance(globe, from, to))
+  a_way_exists_without_sea(world, from, to, distances.distance(globe, from, to))
   prove every length: Int {
     if can_reach(world, globe.address(from), globe.address(to), length) {
       distances.distance(globe, from, to) <= length
     }
   } by {
-    no_dry_way_is_shorter(world, from, to, length)
+    no_way_beats_the_distance_without_sea(world, from, to, length)
   }
 }
 
