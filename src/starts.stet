@@ -217,6 +217,8 @@ pub proof fn nobody_is_outnumbered_alone(
 
     sorted_steps_within_reach_come_first(a, reach)
     sorted_steps_within_reach_come_first(b, reach + tolerance)
+
+    // Both players' rows count their real rivals.
     row_counts_the_rivals_within(world, starts, crowded, reach)
     row_counts_the_rivals_within(world, starts, other, reach + tolerance)
   }
@@ -249,6 +251,7 @@ pub proof fn nobody_is_stranded_alone(
     rivals_reached(world, starts, player) == rivals_reached(world, starts, other)
   }
 
+  // Both players' rows count their real rivals, and even starts have rows of one length.
   row_counts_the_rivals_reached(world, starts, player)
   row_counts_the_rivals_reached(world, starts, other)
 }

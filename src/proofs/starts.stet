@@ -55,8 +55,4 @@ proof fn first_in_row_is_a_rival(world: World, starts: [Cell], player: Size) {
       i != player and distance(world, starts[player], starts[i]) == least
     }
   }
-
-  unsorted = rivals_of(starts, player).filter_map(rival => distance(world, starts[player], rival))
-  sorted = steps_to_rivals(world, starts, player)
-  prove every steps in unsorted { sorted.has(steps) and sorted[0] <= steps }
 }
